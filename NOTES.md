@@ -1,0 +1,17 @@
+# Notes
+
+## Open questions about the spec
+The spec is a short brief, so these are our readings of it.
+- **Does every extra kilogram drift farther?** The river is measured in whole blocks, so a little more weight may drift the same distance. With the same paddler it never drifts less.
+- **Is a crossing that lets a landing slip past a loss?** It's refused, like any other impossible crossing, and the player chooses again.
+- **What's "best"?** The fewest crossings, and among those the least drift.
+- **Whose landing does a bag have?** Its owner's. The same goes for the bicycle and the dog.
+
+## Rules that must always hold
+1. Everyone and everything is in exactly one place. A crossing takes those I chose to the other bank, and nobody else.
+2. The raft never carries more than it has room for, and never leaves without a paddler.
+3. The same load and paddler always drift the same distance, and a heavier load never drifts less.
+4. Those who can't be left together never are, on either bank or on the raft.
+5. Nobody has to walk farther upstream than they can, to reach their landing or to fetch something.
+6. A crossing is refused only if it breaks a rule. The refusal names those who make it impossible, and nothing moves.
+7. Every day can be finished, and I can never beat the commute that the program calls its best.

@@ -1,0 +1,3 @@
+# Downstream to the Office
+
+A river crossing puzzle for the terminal, where every trip drifts downstream.
