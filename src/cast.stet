@@ -1,0 +1,45 @@
+// The commuters and their belongings. These facts are the same on every day of the week.
+
+pub type Role =
+  | commuter(walk: Int)  // They can walk this many blocks back upstream.
+  | thing(owner: Piece)
+
+// `stroke` is the weight that a paddler takes across for each block of drift, and is 0 for those
+// who can't paddle. `room` is the number of spaces that a piece fills on the raft.
+pub table Piece | label: Str | role: Role     | kg: Int | room: Int | stroke: Int {
+  ada           | "Ada"      | :commuter(2)   | 60      | 1         | 70
+  omar          | "Omar"     | :commuter(5)   | 90      | 1         | 60
+  priya         | "Priya"    | :commuter(3)   | 50      | 1         | 50
+  zeke          | "Zeke"     | :commuter(1)   | 80      | 1         | 0
+  case          | "case"     | :thing(:ada)   | 10      | 1         | 0
+  satchel       | "satchel"  | :thing(:zeke)  | 10      | 1         | 0
+  gymbag        | "gymbag"   | :thing(:omar)  | 20      | 1         | 0
+  lunch         | "lunch"    | :thing(:priya) | 5       | 1         | 0
+  bike          | "bike"     | :thing(:ada)   | 20      | 2         | 0
+  dog           | "dog"      | :thing(:omar)  | 35      | 1         | 0
+}
+
+pub fn Piece.is_commuter(self) -> Bool { @role is :commuter(_) }
+
+pub fn Piece.can_paddle(self) -> Bool { @stroke > 0 }
+
+// Returns the commuter whose landing this piece is bound for. A commuter is their own owner.
+pub fn Piece.owner(self) -> Piece {
+  claim result.is_commuter()
+
+  match @role {
+    :commuter(_) => self
+    :thing(owner) => owner
+  }
+}
+
+// Returns how many blocks the piece's owner can walk back upstream.
+pub fn Piece.walk(self) -> Int {
+  :commuter(blocks) = @owner().role else panic("every owner is a commuter")
+  blocks
+}
+
+// Only commuters paddle.
+claim every piece: Piece {
+  if piece.can_paddle() { piece.is_commuter() }
+}
