@@ -43,3 +43,15 @@ pub fn Piece.walk(self) -> Int {
 claim every piece: Piece {
   if piece.can_paddle() { piece.is_commuter() }
 }
+
+// A pair who can't share a bank or the raft, unless their minder is there too.
+pub table Clash   | first: Piece | second: Piece | minder: Piece {
+  dog_eats_lunch  | :dog         | :lunch        | :omar
+  dog_scares_zeke | :dog         | :zeke         | :omar
+  zeke_snoops     | :zeke        | :case         | :ada
+}
+
+// Returns whether trouble breaks out in a group, given a test for who's in it.
+pub fn Clash.breaks_out(self, is_there: fn(Piece) -> Bool) -> Bool {
+  is_there(@first) and is_there(@second) and not is_there(@minder)
+}
