@@ -13,7 +13,13 @@ pub fn Bank.opposite(self) -> Bank {
 // Blocks are counted downstream from the start.
 pub data Place { bank: Bank, block: Int }
 
-pub data Traveler { piece: Piece, place: Place }
+// A commuter's landing on the office bank, and the things that they're bringing to it.
+pub data Ticket { commuter: Piece, landing: Int, things: List<Piece> = [] }
+
+pub data Traveler { piece: Piece, landing: Int, place: Place }
+
+// Returns the farthest block at which the traveler can come ashore and still get to their landing.
+pub fn Traveler.last_block(self) -> Int { @landing + @piece.walk() }
 
 // The state of a commute between two crossings.
 pub type Commute {
@@ -27,26 +33,48 @@ pub type Commute {
   // Those who can't be left together never are.
   claim is_peaceful(@travelers)
 
+  // Nobody is ashore too far down to walk back to their landing, or has watched it slip past.
+  claim every traveler in @travelers { is_in_time(traveler, @raft) }
+
+  // Nobody has to walk upstream to get to the raft.
+  claim every traveler in @travelers { traveler.place.block <= @raft.block }
+
 // One reason why a crossing can't be made, with those who cause it.
 pub type Obstacle =
   | not_on_bank(Piece)
   | no_paddler(riders: List<Piece>)
   | overfull(riders: List<Piece>)
+  | out_of_reach(Traveler)
   | clash_aboard(Clash)
   | clash_ashore(Clash, Bank)
+  | missed_landing(Traveler, arrival_block: Int)
 
 pub data Refusal { obstacles: List<Obstacle> }
 
 // Puts the party on the home bank at block 0. Returns none if it breaks a rule just by being there.
-pub fn start(room: Int, party: [Piece]) -> Commute? {
-  place = Place { bank: :home, block: 0 }
-  travelers = party.map(piece => Traveler { piece, place })
-  is_unique = every i in 0..party.size, j in 0..i { party[i] != party[j] }
-  if not is_unique or not obstacles_ashore(travelers).is_empty() { return none }
-  Commute { room, raft: place, travelers }
+pub fn start(room: Int, tickets: [Ticket]) -> Commute? {
+  raft = Place { bank: :home, block: 0 }
+  travelers = tickets.flat_map(ticket => {
+    ([ticket.commuter] + ticket.things).map(piece => Traveler {
+      piece,
+      landing: ticket.landing,
+      place: raft,
+    })
+  })
+
+  is_unique = every i in 0..travelers.size, j in 0..i { travelers[i].piece != travelers[j].piece }
+  is_ahead = travelers.all(traveler => traveler.landing >= 0)
+  if not (is_unique and is_ahead and clashes_ashore(travelers).is_empty()) { return none }
+  Commute { room, raft, travelers }
 }
 
 pub fn Commute.is_finished(self) -> Bool {
+  // A commute ends only when everyone and everything can get to their landing.
+  claim result == every traveler in @travelers {
+    traveler.place.bank is :office
+      and traveler.place.block - traveler.landing <= traveler.piece.walk()
+  }
+
   @travelers.all(traveler => traveler.place.bank is :office)
 }
 
@@ -65,6 +93,9 @@ pub fn Commute.after(self, load: Load) -> Commute {
     result.raft.bank != @raft.bank and has_moved_only(self, result.travelers, load, result.raft)
   }
 
+  // A rider can walk to each thing that's loaded.
+  claim if succeeds { @can_fetch_all(load) }
+
   // A crossing is refused just when it breaks a rule, and for reasons that are true.
   claim succeeds == @is_allowed(load)
   claim if fails Refusal(refusal) {
@@ -77,9 +108,9 @@ pub fn Commute.after(self, load: Load) -> Commute {
 
   raft = Place { bank: @raft.bank.opposite(), block: @raft.block + load.drift(paddler) }
   travelers = @ferried(load, raft)
-  refuse_if_any(obstacles_ashore(travelers))
+  refuse_if_any(clashes_ashore(travelers) + @missed_landings(load, raft))
 
-  Commute { room: @room, raft, travelers }
+  Commute { room: @room, raft, travelers: followed_down(travelers, raft.block) }
 }
 
 fn refuse_if_any(take obstacles: List<Obstacle>) {
@@ -97,11 +128,71 @@ fn Commute.obstacles_to_leaving(self, load: Load) -> List<Obstacle> {
   var obstacles = List<Obstacle>()
   if load.paddler() is none { obstacles.push(:no_paddler(riders)) }
   if load.room() > @room { obstacles.push(:overfull(riders)) }
+
+  // If no commuter rides, saying that nobody can fetch the things would only be noise.
+  if load.paddler() is not none { obstacles.append(@out_of_reach(load)) }
   for clash in Clash.all {
     if clash.breaks_out(piece => load.has(piece)) { obstacles.push(:clash_aboard(clash)) }
   }
 
   obstacles
+}
+
+// Things stay where they were left, so one of the riders has to bring each of them to the raft.
+fn Commute.out_of_reach(self, load: Load) -> List<Obstacle> {
+  claim result.is_empty() == @can_fetch_all(load)
+  claim every obstacle in result { @is_true(obstacle, load) }
+
+  stranded = @travelers.filter(wanted => {
+    load.has(wanted.piece)
+      and not @travelers.any(rider => load.has(rider.piece) and rider.can_reach(wanted))
+  })
+
+  stranded.map(traveler => Obstacle.out_of_reach(traveler))
+}
+
+fn Traveler.can_reach(self, wanted: Traveler) -> Bool {
+  claim result == is_within_walk(self, wanted)
+
+  @piece.is_commuter()
+    and @place.bank == wanted.place.bank
+    and @place.block - wanted.place.block <= @piece.walk()
+}
+
+// The only ones who are safe from the drift are those who stay on the office bank.
+fn Commute.missed_landings(self, load: Load, arrival: Place) -> List<Obstacle> {
+  claim result.is_empty()
+    == every traveler in @travelers { not would_miss(traveler, load, arrival.block) }
+  claim every obstacle in result {
+    obstacle is :missed_landing(traveler, block)
+      and block == arrival.block
+      and @travelers.has(traveler)
+      and would_miss(traveler, load, block)
+  }
+
+  late = @travelers.filter(traveler => {
+    (load.has(traveler.piece) or traveler.place.bank is :home)
+      and arrival.block > traveler.last_block()
+  })
+
+  late.map(traveler => Obstacle.missed_landing(traveler, arrival.block))
+}
+
+// Commuters on the home bank keep level with the raft, and bring all that they can reach.
+fn followed_down(travelers: [Traveler], block: Int) -> List<Traveler> {
+  claim result.size == travelers.size
+  claim every i, was in travelers { has_followed(was, result[i], block) }
+  claim every piece: Piece, bank: Bank {
+    stands_on(result, piece, bank) == stands_on(travelers, piece, bank)
+  }
+
+  travelers.map(traveler => {
+    if traveler.place.bank is :home and travelers.any(walker => walker.can_reach(traveler)) {
+      Traveler { ..traveler, place: Place { bank: :home, block } }
+    } else {
+      traveler
+    }
+  })
 }
 
 fn Commute.ferried(self, load: Load, arrival: Place) -> List<Traveler> {
@@ -118,7 +209,7 @@ fn Commute.ferried(self, load: Load, arrival: Place) -> List<Traveler> {
   })
 }
 
-fn obstacles_ashore(travelers: [Traveler]) -> List<Obstacle> {
+fn clashes_ashore(travelers: [Traveler]) -> List<Obstacle> {
   claim result.is_empty() == is_peaceful(travelers)
   claim every obstacle in result {
     obstacle is :clash_ashore(clash, bank) and is_left_together(travelers, clash, bank)

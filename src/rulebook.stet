@@ -28,15 +28,55 @@ spec fn has_paddler(load: Load) -> Bool {
   any piece in Piece.all { load.has(piece) and piece.can_paddle() }
 }
 
+spec fn is_in_time(traveler: Traveler, raft: Place) -> Bool {
+  block = if traveler.place.bank is :office { traveler.place.block } else { raft.block }
+  block - traveler.landing <= traveler.piece.walk()
+}
+
+spec fn would_miss(traveler: Traveler, load: Load, block: Int) -> Bool {
+  stays_ashore = traveler.place.bank is :office and not load.has(traveler.piece)
+  not stays_ashore and block - traveler.landing > traveler.piece.walk()
+}
+
+spec fn is_within_walk(walker: Traveler, wanted: Traveler) -> Bool {
+  walker.piece.role is :commuter(blocks)
+    and walker.place.bank == wanted.place.bank
+    and wanted.place.block >= walker.place.block - blocks
+}
+
+// Those who don't ride stay where they are, or move down the home bank to the raft's block.
+spec fn has_followed(was: Traveler, now: Traveler, block: Int) -> Bool {
+  now.piece == was.piece
+    and now.landing == was.landing
+    and now.place.bank == was.place.bank
+    and (now.place.block == was.place.block
+      or (was.place.bank is :home and now.place.block == block))
+}
+
 spec fn has_moved_only(before: Commute, after: [Traveler], load: Load, arrival: Place) -> Bool {
   after.size == before.travelers.size and every i, was in before.travelers {
-    after[i].piece == was.piece
-      and if load.has(was.piece) {
-        was.place.bank == before.raft.bank and after[i].place == arrival
-      } else {
-        after[i].place == was.place
-      }
+    if load.has(was.piece) {
+      was.place.bank == before.raft.bank and after[i] == Traveler { ..was, place: arrival }
+    } else {
+      has_followed(was, after[i], arrival.block)
+    }
   }
+}
+
+spec fn Commute.can_fetch(self, load: Load, wanted: Traveler) -> Bool {
+  any rider in @travelers { load.has(rider.piece) and is_within_walk(rider, wanted) }
+}
+
+spec fn Commute.can_fetch_all(self, load: Load) -> Bool {
+  every wanted in @travelers {
+    if load.has(wanted.piece) { @can_fetch(load, wanted) }
+  }
+}
+
+// Returns the block that a load would reach, if it has a paddler.
+spec fn Commute.arrival_block(self, load: Load) -> Int {
+  paddler = load.paddler() else return @raft.block
+  @raft.block + load.drift(paddler)
 }
 
 spec fn Commute.would_stand_on(self, load: Load, piece: Piece, bank: Bank) -> Bool {
@@ -59,12 +99,14 @@ spec fn Commute.can_leave(self, load: Load) -> Bool {
   @has_all_riders(load)
     and has_paddler(load)
     and load.room() <= @room
+    and @can_fetch_all(load)
     and every clash: Clash { not rides_together(load, clash) }
 }
 
 spec fn Commute.is_allowed(self, load: Load) -> Bool {
   @can_leave(load)
-    and every clash: Clash, bank: Bank { not @would_leave_together(load, clash, bank) }
+    and (every clash: Clash, bank: Bank { not @would_leave_together(load, clash, bank) })
+    and (every traveler in @travelers { not would_miss(traveler, load, @arrival_block(load)) })
 }
 
 spec fn Commute.is_true(self, obstacle: Obstacle, load: Load) -> Bool {
@@ -72,6 +114,11 @@ spec fn Commute.is_true(self, obstacle: Obstacle, load: Load) -> Bool {
     :not_on_bank(piece) => load.has(piece) and not stands_on(@travelers, piece, @raft.bank)
     :no_paddler(riders) => riders == load.list() and not has_paddler(load)
     :overfull(riders) => riders == load.list() and load.room() > @room
+    :out_of_reach(wanted) =>
+      @travelers.has(wanted) and load.has(wanted.piece) and not @can_fetch(load, wanted)
+    :missed_landing(traveler, block) => @travelers.has(traveler)
+      and block == @arrival_block(load)
+      and would_miss(traveler, load, block)
     :clash_aboard(clash) => rides_together(load, clash)
     :clash_ashore(clash, bank) => @would_leave_together(load, clash, bank)
   }
