@@ -1,0 +1,33 @@
+// Reads what the player types.
+import ./cast { Piece }
+import ./load { Load }
+
+pub type Command = cross(Load) | undo | restart | map | quit | blank | unknown(word: Text)
+
+// No short form here may be the start of a piece's name.
+table keyword(word: Str) -> Command? {
+  "undo" or "u"           => :undo
+  "restart"               => :restart
+  "map" or "m"            => :map
+  "quit" or "q" or "exit" => :quit
+  else                    => none
+}
+
+// A line is one keyword, or else the names of some of the party, each of which may be cut short.
+pub fn parse(line: Str, party: [Piece]) -> Command {
+  lower = line.lower_ascii().replace(",", " ")
+  words = lower.words().filter(word => word != "and" and word != "the")
+  if words.is_empty() { return :blank }
+  if words is [word] and keyword(word) is some(command) { return command }
+
+  var riders = List<Piece>()
+  for word in words {
+    riders.push(party.first_where(piece => is_called(piece, word)) else return :unknown(word))
+  }
+
+  :cross(Load(riders))
+}
+
+fn is_called(piece: Piece, word: Str) -> Bool {
+  piece.name.starts_with(word) or (piece is :bike and word == "bicycle")
+}

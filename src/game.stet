@@ -1,0 +1,94 @@
+// One sitting at the game. It takes the player's lines and answers with lines to print.
+import printf
+import unicode/wrapping
+import ./cast { Piece }
+import ./command { Command }
+import ./load { Load }
+import ./picture
+import ./route { Route }
+import ./solver
+import ./week { Day }
+import ./wording
+
+const page_width = 79
+
+pub type Game { day: Day, route: Route, pub readonly has_quit: Bool = false }
+
+pub fn Game.new(day: Day) -> Game { Game { day, route: Route(day.start()) } }
+
+pub fn Game.opening(self) -> List<Text> { @scene() }
+
+pub fn Game.respond(edit self, line: Str) -> List<Text> {
+  match command.parse(line, @party()) {
+    :cross(load) => @cross(load)
+    :undo => @undo()
+    :restart => {
+      @route = Route(@day.start())
+      @scene()
+    }
+    :map => @scene()
+    :quit => {
+      @has_quit = true
+      []
+    }
+    :blank => @prompt()
+    :unknown(word) => {
+      labels = wording.listed(@party().map(piece => piece.label))
+      wrapped("I don't know \"{printf.replace_control_chars(word)}\". Today there's {labels}.")
+        + @prompt()
+    }
+  }
+}
+
+fn Game.party(self) -> List<Piece> {
+  Load(@route.start.travelers.map(traveler => traveler.piece)).list()
+}
+
+fn Game.cross(edit self, load: Load) -> List<Text> {
+  if @route.now().is_finished() { return wrapped("Everyone is across already.") + @prompt() }
+
+  @route.cross(load) catch refusal {
+    now = @route.now()
+    reasons = refusal.obstacles.flat_map(
+      obstacle => bullet(wording.obstacle(obstacle, now.raft.bank, now.room))
+    )
+    return wrapped("The raft stays where it is.") + reasons + @prompt()
+  }
+
+  wrapped(wording.crossing(load, @route.now().raft.bank)) + @scene()
+}
+
+fn Game.undo(edit self) -> List<Text> {
+  undone = @route.undo() else return wrapped("There's no crossing to undo.") + @prompt()
+  wrapped("Took back the crossing of {wording.names(undone.load.list())}.") + @scene()
+}
+
+fn Game.scene(self) -> List<Text> { gap() + picture.draw(@route) + gap() + @prompt() }
+
+fn Game.prompt(self) -> List<Text> {
+  now = @route.now()
+  if now.is_finished() { return wrapped("Everyone is at work!") }
+  if not solver.can_move(now) {
+    return wrapped("Stuck! No crossing can be made from here. Type undo or restart.")
+  }
+
+  number = @route.crossings.size + 1
+  wrapped(
+    "Crossing {number}, from block {now.raft.block} on {wording.bank_name(now.raft.bank)}, with {now.room} spaces. Who rides?"
+  )
+}
+
+fn gap() -> List<Text> { [""] }
+
+fn wrapped(text: Str, width: Int = page_width) -> List<Text> {
+  wrapping.at_spaces(text, F64(width), word => F64(word.char_count()))
+}
+
+fn bullet(text: Str) -> List<Text> {
+  var lines = List<Text>()
+  for index, line in wrapped(text, page_width - 2) {
+    lines.push("{if index == 0 { "-" } else { " " }} {line}")
+  }
+
+  lines
+}
