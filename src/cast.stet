@@ -6,16 +6,16 @@ pub type Role =
 
 // `stroke` is the weight that a paddler takes across for each block of drift, and is 0 for those
 // who can't paddle. `room` is the number of spaces that a piece fills on the raft.
-pub table Piece | label: Str | role: Role     | kg: Int | room: Int | stroke: Int {
+pub table Piece | label: Str | role: Role     | kg: Int | room: Int | stroke: Int | noun: Str = name {
   ada           | "Ada"      | :commuter(2)   | 60      | 1         | 70
   omar          | "Omar"     | :commuter(5)   | 90      | 1         | 60
   priya         | "Priya"    | :commuter(3)   | 50      | 1         | 50
   zeke          | "Zeke"     | :commuter(1)   | 80      | 1         | 0
-  case          | "case"     | :thing(:ada)   | 10      | 1         | 0
-  satchel       | "satchel"  | :thing(:zeke)  | 10      | 1         | 0
-  gymbag        | "gymbag"   | :thing(:omar)  | 20      | 1         | 0
-  lunch         | "lunch"    | :thing(:priya) | 5       | 1         | 0
-  bike          | "bike"     | :thing(:ada)   | 20      | 2         | 0
+  case          | "case"     | :thing(:ada)   | 10      | 1         | 0           | "briefcase"
+  satchel       | "satchel"  | :thing(:zeke)  | 10      | 1         | 0           | "battered briefcase"
+  gymbag        | "gymbag"   | :thing(:omar)  | 20      | 1         | 0           | "dry bag of gym clothes"
+  lunch         | "lunch"    | :thing(:priya) | 5       | 1         | 0           | "lunch, in a dry bag"
+  bike          | "bike"     | :thing(:ada)   | 20      | 2         | 0           | "bicycle"
   dog           | "dog"      | :thing(:omar)  | 35      | 1         | 0
 }
 

@@ -2,15 +2,26 @@
 import ./cast { Piece }
 import ./load { Load }
 
-pub type Command = cross(Load) | undo | restart | map | quit | blank | unknown(word: Text)
+pub type Command =
+  | cross(Load)
+  | undo
+  | restart
+  | map
+  | who
+  | help
+  | quit
+  | blank
+  | unknown(word: Text)
 
 // No short form here may be the start of a piece's name.
 table keyword(word: Str) -> Command? {
-  "undo" or "u"           => :undo
-  "restart"               => :restart
-  "map" or "m"            => :map
-  "quit" or "q" or "exit" => :quit
-  else                    => none
+  "undo" or "u"            => :undo
+  "restart"                => :restart
+  "map" or "m"             => :map
+  "who" or "w"             => :who
+  "help" or "rules" or "?" => :help
+  "quit" or "q" or "exit"  => :quit
+  else                     => none
 }
 
 // A line is one keyword, or else the names of some of the party, each of which may be cut short.

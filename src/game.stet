@@ -1,22 +1,23 @@
 // One sitting at the game. It takes the player's lines and answers with lines to print.
 import printf
-import unicode/wrapping
+import ./briefing
 import ./cast { Piece }
 import ./command { Command }
 import ./load { Load }
+import ./page { bullet, gap, wrapped }
 import ./picture
 import ./route { Route }
 import ./solver
 import ./week { Day }
 import ./wording
 
-const page_width = 79
-
 pub type Game { day: Day, route: Route, pub readonly has_quit: Bool = false }
 
 pub fn Game.new(day: Day) -> Game { Game { day, route: Route(day.start()) } }
 
-pub fn Game.opening(self) -> List<Text> { @scene() }
+pub fn Game.opening(self) -> List<Text> {
+  briefing.welcome() + gap() + briefing.today(@day) + @scene()
+}
 
 pub fn Game.respond(edit self, line: Str) -> List<Text> {
   match command.parse(line, @party()) {
@@ -27,6 +28,8 @@ pub fn Game.respond(edit self, line: Str) -> List<Text> {
       @scene()
     }
     :map => @scene()
+    :who => briefing.today(@day) + gap() + @prompt()
+    :help => briefing.help() + gap() + @prompt()
     :quit => {
       @has_quit = true
       []
@@ -76,19 +79,4 @@ fn Game.prompt(self) -> List<Text> {
   wrapped(
     "Crossing {number}, from block {now.raft.block} on {wording.bank_name(now.raft.bank)}, with {now.room} spaces. Who rides?"
   )
-}
-
-fn gap() -> List<Text> { [""] }
-
-fn wrapped(text: Str, width: Int = page_width) -> List<Text> {
-  wrapping.at_spaces(text, F64(width), word => F64(word.char_count()))
-}
-
-fn bullet(text: Str) -> List<Text> {
-  var lines = List<Text>()
-  for index, line in wrapped(text, page_width - 2) {
-    lines.push("{if index == 0 { "-" } else { " " }} {line}")
-  }
-
-  lines
 }

@@ -43,3 +43,9 @@ test "any line gets an answer, unless it quits" (line: Text) {
   var game = Game(:monday)
   expect game.respond(line).is_empty() == game.has_quit
 }
+
+test "help and who answer without moving anything" {
+  expect play(:monday, "help").contains("rounded up")
+  expect play(:monday, "a p; who").contains("Ada's briefcase")
+  expect play(:monday, "a p; help; who; map") == play(:monday, "a p; map")
+}

@@ -2,12 +2,12 @@
 // that some of those are worse than the best.
 import ./commute { Commute, Ticket }
 
-pub table Day | title: Str  | room: Int {
-  monday      | "Monday"    | 2
-  tuesday     | "Tuesday"   | 2
-  wednesday   | "Wednesday" | 3
-  thursday    | "Thursday"  | 3
-  friday      | "Friday"    | 4
+pub table Day | title: Str  | room: Int | story: Str {
+  monday      | "Monday"    | 2         | "The bridge is shut for the week, and somebody has found a raft."
+  tuesday     | "Tuesday"   | 2         | "Omar's dog sitter has canceled, and the dog has noticed Priya's lunch."
+  wednesday   | "Wednesday" | 3         | "Ada has brought her bicycle, and Zeke has never held a paddle."
+  thursday    | "Thursday"  | 3         | "Omar has an early meeting, and Zeke is curious about Ada's pitch."
+  friday      | "Friday"    | 4         | "Everyone has brought everything. They've lashed on another barrel."
 }
 
 pub fn Day.tickets(self) -> List<Ticket> {

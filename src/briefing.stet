@@ -1,0 +1,72 @@
+// What the player is told before they start: the rules, and who's traveling today.
+import ./cast { Clash, Piece }
+import ./commute { Traveler }
+import ./page { bullet, columns, gap, wrapped }
+import ./week { Day }
+import ./wording
+
+pub fn welcome() -> List<Text> {
+  wrapped("DOWNSTREAM TO THE OFFICE") + gap() + wrapped("""
+    Get everyone and everything over the river on one raft. Every crossing drifts downstream, the
+    heavier the farther, and nobody can walk far back up. Type who rides, as in "ada priya" or just
+    "a p". Type help for the rules and commands.
+    """)
+}
+
+const rules: List<Text> = [
+  "Name the riders, or their first letters. They have to be on the raft's bank and fit on it, and one has to paddle. The strongest does.",
+  "The raft drifts the load's weight divided by the paddler's kg a block, rounded up. It never goes back upstream.",
+  "On the map, [A] is Ada's landing and ^ marks the blocks that she can walk back from. She and her things have to be ashore on the office bank by the last of them.",
+  "Some pairs can't share the raft or a bank, however far apart, without their minder.",
+  "Commuters on the home bank follow the raft down, and carry what they can reach. Other things stay where they were left, and can only be loaded if a rider can walk back to them.",
+  "The best commute has the fewest crossings, and then the least drift.",
+]
+
+const commands: List<List<Text>> = [
+  ["undo, restart", "take back one crossing, or all of them"],
+  ["map, who", "show the river, or today's party"],
+  ["help, quit", "show this, or leave"],
+]
+
+pub fn help() -> List<Text> {
+  rules.flat_map(rule => bullet(rule)) + gap() + columns(commands)
+}
+
+pub fn today(day: Day) -> List<Text> {
+  travelers = day.start().travelers
+  var rows: List<List<Text>> = [["", "kg", "landing", "ashore by", ""]]
+  for traveler in travelers { rows.push(row(traveler)) }
+
+  party = travelers.map(traveler => traveler.piece)
+  clashes = Clash.all.filter(clash => party.has(clash.first) and party.has(clash.second))
+  warnings = clashes.flat_map(
+    clash => bullet("Without {wording.name(clash.minder)}, {wording.trouble(clash)}.")
+  )
+
+  wrapped("{day.title.upper_ascii()}. {day.story} The raft has {day.room} spaces.")
+    + gap()
+    + columns(rows, [:left, :right, :right, :right])
+    + if warnings.is_empty() { [] } else { gap() + warnings }
+}
+
+fn row(traveler: Traveler) -> List<Text> {
+  piece = traveler.piece
+  indent = if piece.is_commuter() { "" } else { "  " }
+  [
+    "{indent}{piece.label}",
+    "{piece.kg}",
+    "{traveler.landing}",
+    "{traveler.last_block()}",
+    remark(piece),
+  ]
+}
+
+fn remark(piece: Piece) -> Text {
+  if piece.is_commuter() {
+    paddling = if piece.can_paddle() { "paddles {piece.stroke} kg a block" } else { "can't paddle" }
+    return "{paddling}, walks back {piece.walk()}"
+  }
+
+  size = if piece.room > 1 { ", takes {piece.room} spaces" } else { "" }
+  "{piece.owner().label}'s {piece.noun}{size}"
+}
