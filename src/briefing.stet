@@ -25,6 +25,7 @@ const rules: List<Text> = [
 const commands: List<List<Text>> = [
   ["undo, restart", "take back one crossing, or all of them"],
   ["map, who", "show the river, or today's party"],
+  ["hint, best", "suggest one crossing, or give away the best commute"],
   ["help, quit", "show this, or leave"],
 ]
 

@@ -8,6 +8,8 @@ pub type Command =
   | restart
   | map
   | who
+  | hint
+  | best
   | help
   | quit
   | blank
@@ -18,6 +20,8 @@ table keyword(word: Str) -> Command? {
   "undo" or "u"            => :undo
   "restart"                => :restart
   "map" or "m"             => :map
+  "hint" or "h"            => :hint
+  "best"                   => :best
   "who" or "w"             => :who
   "help" or "rules" or "?" => :help
   "quit" or "q" or "exit"  => :quit

@@ -2,6 +2,7 @@
 import printf
 import ./briefing
 import ./cast { Piece }
+import ./coach
 import ./command { Command }
 import ./load { Load }
 import ./page { bullet, gap, wrapped }
@@ -29,6 +30,8 @@ pub fn Game.respond(edit self, line: Str) -> List<Text> {
     }
     :map => @scene()
     :who => briefing.today(@day) + gap() + @prompt()
+    :hint => @hint()
+    :best => coach.side_by_side(@route) + gap() + @prompt()
     :help => briefing.help() + gap() + @prompt()
     :quit => {
       @has_quit = true
@@ -61,16 +64,27 @@ fn Game.cross(edit self, load: Load) -> List<Text> {
   wrapped(wording.crossing(load, @route.now().raft.bank)) + @scene()
 }
 
+fn Game.hint(self) -> List<Text> {
+  if @route.now().is_finished() { return wrapped("Everyone is across already.") + @prompt() }
+  wrapped(coach.hint(@route)) + @prompt()
+}
+
 fn Game.undo(edit self) -> List<Text> {
   undone = @route.undo() else return wrapped("There's no crossing to undo.") + @prompt()
   wrapped("Took back the crossing of {wording.names(undone.load.list())}.") + @scene()
 }
 
-fn Game.scene(self) -> List<Text> { gap() + picture.draw(@route) + gap() + @prompt() }
+fn Game.scene(self) -> List<Text> {
+  verdict = if @route.now().is_finished() { coach.verdict(@route) } else { [] }
+  gap() + picture.draw(@route) + gap() + verdict + @prompt()
+}
 
 fn Game.prompt(self) -> List<Text> {
   now = @route.now()
-  if now.is_finished() { return wrapped("Everyone is at work!") }
+  if now.is_finished() {
+    return wrapped("Type best to see my route, or restart to try again.")
+  }
+
   if not solver.can_move(now) {
     return wrapped("Stuck! No crossing can be made from here. Type undo or restart.")
   }

@@ -49,3 +49,16 @@ test "help and who answer without moving anything" {
   expect play(:monday, "a p; who").contains("Ada's briefcase")
   expect play(:monday, "a p; help; who; map") == play(:monday, "a p; map")
 }
+
+test "following the hints makes a perfect commute" {
+  var game = Game(each(Day.all)), answer = ""
+  while not game.route.now().is_finished() {
+    hint = game.play("hint")
+    answer = game.play(hint.trim_prefix("Send ").cut('.').0)
+    expect not answer.contains("stays where it is")
+  }
+
+  expect answer.contains("A perfect commute")
+  expect game.play("hint").starts_with("Everyone is across already.")
+  expect game.play("best").lines().all(line => line.size < 80)
+}
