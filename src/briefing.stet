@@ -26,6 +26,7 @@ const commands: List<List<Text>> = [
   ["undo, restart", "take back one crossing, or all of them"],
   ["map, who", "show the river, or today's party"],
   ["hint, best", "suggest one crossing, or give away the best commute"],
+  ["next, monday ... friday", "start the next day, or any day"],
   ["help, quit", "show this, or leave"],
 ]
 

@@ -1,6 +1,7 @@
 // Reads what the player types.
 import ./cast { Piece }
 import ./load { Load }
+import ./week { Day }
 
 pub type Command =
   | cross(Load)
@@ -11,6 +12,8 @@ pub type Command =
   | hint
   | best
   | help
+  | next
+  | play(Day)
   | quit
   | blank
   | unknown(word: Text)
@@ -24,16 +27,18 @@ table keyword(word: Str) -> Command? {
   "best"                   => :best
   "who" or "w"             => :who
   "help" or "rules" or "?" => :help
+  "next" or "n"            => :next
   "quit" or "q" or "exit"  => :quit
   else                     => none
 }
 
-// A line is one keyword, or else the names of some of the party, each of which may be cut short.
+// A line is a keyword, a day, or the names of some of the party, each of which may be cut short.
 pub fn parse(line: Str, party: [Piece]) -> Command {
   lower = line.lower_ascii().replace(",", " ")
   words = lower.words().filter(word => word != "and" and word != "the")
   if words.is_empty() { return :blank }
   if words is [word] and keyword(word) is some(command) { return command }
+  if words is [word] and Day.from_name(word) is some(day) { return :play(day) }
 
   var riders = List<Piece>()
   for word in words {

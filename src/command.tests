@@ -2,6 +2,7 @@ expect parse("Ada, the DOG and  bicycle", Piece.all) == :cross(Load([:ada, :dog,
 expect parse("om gym", Piece.all) == :cross(Load([:omar, :gymbag]))
 expect parse("ada ada", Piece.all) == :cross(Load([:ada]))
 expect parse(" Undo ", Piece.all) == :undo
+expect parse("Friday", Piece.all) == :play(:friday)
 expect parse(" \t", Piece.all) == :blank
 expect parse("ada undo", Piece.all) == :unknown("undo")
 expect parse("ada dog", [:ada, :case]) == :unknown("dog")

@@ -33,6 +33,12 @@ pub fn Game.respond(edit self, line: Str) -> List<Text> {
     :hint => @hint()
     :best => coach.side_by_side(@route) + gap() + @prompt()
     :help => briefing.help() + gap() + @prompt()
+    :next => if @day.next() is some(day) {
+      @begin(day)
+    } else {
+      wrapped("Friday is the last day. Type a day's name to play it again.") + @prompt()
+    }
+    :play(day) => @begin(day)
     :quit => {
       @has_quit = true
       []
@@ -48,6 +54,11 @@ pub fn Game.respond(edit self, line: Str) -> List<Text> {
 
 fn Game.party(self) -> List<Piece> {
   Load(@route.start.travelers.map(traveler => traveler.piece)).list()
+}
+
+fn Game.begin(edit self, day: Day) -> List<Text> {
+  self = Game(day)
+  briefing.today(day) + @scene()
 }
 
 fn Game.cross(edit self, load: Load) -> List<Text> {
@@ -82,7 +93,9 @@ fn Game.scene(self) -> List<Text> {
 fn Game.prompt(self) -> List<Text> {
   now = @route.now()
   if now.is_finished() {
-    return wrapped("Type best to see my route, or restart to try again.")
+    onward = if @day.next() is some(day) { "next for {day.title}" } else { "quit for the weekend" }
+
+    return wrapped("Type best to see my route, restart to try again, or {onward}.")
   }
 
   if not solver.can_move(now) {

@@ -62,3 +62,9 @@ test "following the hints makes a perfect commute" {
   expect game.play("hint").starts_with("Everyone is across already.")
   expect game.play("best").lines().all(line => line.size < 80)
 }
+
+test "the player can move on a day, or jump to one" {
+  expect play(:monday, "a p; next") == play(:friday, "tuesday")
+  expect play(:monday, "a p; next; map") == play(:tuesday, "map")
+  expect play(:friday, "next").starts_with("Friday is the last day.")
+}

@@ -16,3 +16,10 @@ test "nothing is read after quit" with scenarios {
     expect run_command("", input: "quit\nada\n") == run_command("", input: "")
   })
 }
+
+test "the first day can be chosen" with scenarios {
+  with_game(() => {
+    expect run_command("--day thursday").stdout.contains("THURSDAY")
+    expect run_command("--day sunday").exit_code == 2
+  })
+}

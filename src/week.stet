@@ -41,6 +41,8 @@ pub fn Day.tickets(self) -> List<Ticket> {
   }
 }
 
+pub fn Day.next(self) -> Day? { Day.all.get(Int(self) + 1) }
+
 pub fn Day.start(self) -> Commute {
   commute.start(@room, @tickets()) else panic("every day's party can wait on the home bank")
 }
