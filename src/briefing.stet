@@ -5,13 +5,15 @@ import ./page { bullet, columns, gap, wrapped }
 import ./week { Day }
 import ./wording
 
-pub fn welcome() -> List<Text> {
-  wrapped("DOWNSTREAM TO THE OFFICE") + gap() + wrapped("""
-    Get everyone and everything over the river on one raft. Every crossing drifts downstream, the
-    heavier the farther, and nobody can walk far back up. Type who rides, as in "ada priya" or just
-    "a p". Type help for the rules and commands.
-    """)
-}
+const introduction = """
+  DOWNSTREAM TO THE OFFICE
+
+  Get everyone and everything over the river on one raft. Every crossing drifts
+  downstream, the heavier the farther, and nobody can walk far back up. Type who
+  rides, as in "ada priya" or just "a p". Type help for the rules and commands.
+  """
+
+pub fn welcome() -> List<Text> { introduction.lines().map(line => copy line) }
 
 const rules: List<Text> = [
   "Name the riders, or their first letters. They have to be on the raft's bank and fit on it, and one has to paddle. The strongest does.",

@@ -82,7 +82,7 @@ pub fn hint(route: Route) -> Text {
   }
 
   too_many = route.crossings.size - earlier.crossings.size
-  "There's no way to finish from here. Undo {too_many.with_noun("crossing", "crossings")}."
+  "There's no way to finish from here. Type undo {if too_many == 1 { "once" } else { "{too_many} times" }}."
 }
 
 fn best_from_start(route: Route) -> Route {

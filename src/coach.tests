@@ -45,5 +45,5 @@ test "the two routes are listed side by side" {
 expect hint(played(:tuesday, "p d; p"))
   == "Send Omar and Priya. From here you can finish at block 10, in 5 crossings in all."
 
-expect hint(played(:monday, "a; a; a")) == "There's no way to finish from here. Undo 3 crossings."
-expect hint(played(:monday, "a p; a; a")) == "There's no way to finish from here. Undo 1 crossing."
+expect hint(played(:monday, "a; a; a")) == "There's no way to finish from here. Type undo 3 times."
+expect hint(played(:monday, "a p; a; a")) == "There's no way to finish from here. Type undo once."

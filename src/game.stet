@@ -46,8 +46,9 @@ pub fn Game.respond(edit self, line: Str) -> List<Text> {
     :blank => @prompt()
     :unknown(word) => {
       labels = wording.listed(@party().map(piece => piece.label))
-      wrapped("I don't know \"{printf.replace_control_chars(word)}\". Today there's {labels}.")
-        + @prompt()
+      wrapped(
+        "No rider is called \"{printf.replace_control_chars(word)}\". Today there's {labels}. For the commands, type help."
+      ) + @prompt()
     }
   }
 }

@@ -35,7 +35,7 @@ expect play(:monday, "a p; a; a c; a; a o").contains("Everyone is at work")
 expect play(:monday, "a p; a; a c; a; a o; a").starts_with("Everyone is across already.")
 
 expect play(:monday, "ada dog")
-  .starts_with("I don't know \"dog\". Today there's Ada, Omar, Priya and case.")
+  .starts_with("No rider is called \"dog\". Today there's Ada, Omar, Priya and case.")
 
 expect not play(:monday, "\u{1b}[2j").contains("\u{1b}")
 

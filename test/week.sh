@@ -19,5 +19,5 @@ grep -q 'with 1 block less drift' out
 
 # Neither bytes that aren't text nor a line of a megabyte stop the game.
 { printf '\377\376\n'; yes ada | head -n 250000 | tr '\n' ' '; echo; } | "$PROGRAM" > out
-grep -q "I don't know" out
+grep -q "No rider is called" out
 grep -q 'Ada paddles across alone' out
