@@ -129,7 +129,7 @@ fn Commute.obstacles_to_leaving(self, load: Load) -> List<Obstacle> {
   if load.paddler() is none { obstacles.push(:no_paddler(riders)) }
   if load.room() > @room { obstacles.push(:overfull(riders)) }
 
-  // If no commuter rides, saying that nobody can fetch the things would only be noise.
+  // If nobody can paddle, saying that nobody can fetch the things either would only be noise.
   if load.paddler() is not none { obstacles.append(@out_of_reach(load)) }
   for clash in Clash.all {
     if clash.breaks_out(piece => load.has(piece)) { obstacles.push(:clash_aboard(clash)) }

@@ -9,7 +9,11 @@ pub fn Load.new(riders: [Piece]) -> Load { Load { riders: Set.of(riders) } }
 pub fn Load.has(self, piece: Piece) -> Bool { @riders.has(piece) }
 
 // Lists the riders in the cast's order, with commuters first.
-pub fn Load.list(self) -> List<Piece> { Piece.all.filter(piece => @has(piece)) }
+pub fn Load.list(self) -> List<Piece> {
+  claim every piece: Piece { result.has(piece) == @has(piece) }
+
+  Piece.all.filter(piece => @has(piece))
+}
 
 pub fn Load.kg(self) -> Int {
   Piece.all.sum(piece => if @has(piece) { piece.kg } else { 0 })

@@ -26,6 +26,11 @@ pub fn Route.cross(edit self, take load: Load) {
   // A refused crossing moves nothing.
   claim if fails { identical(self, old self) }
 
+  // Any other is added to the route, just as the rules made it.
+  claim if succeeds {
+    @crossings.size == (old @crossings).size + 1 and @now() == (old self).now().after(old load)
+  }
+
   after = @now().after(load)
   @crossings.push(Crossing { load, after })
 }
