@@ -15,3 +15,13 @@ The spec is a short brief, so these are our readings of it.
 5. Nobody has to walk farther upstream than they can, to reach their landing or to fetch something.
 6. A crossing is refused only if it breaks a rule. The refusal names those who make it impossible, and nothing moves.
 7. Every day can be finished, and I can never beat the commute that the program calls its best.
+
+## Other rules that a player would notice
+- A refusal gives all the reasons from the first stage that fails: being on the raft's bank, then leaving it, then arriving.
+- A landing has slipped past once the raft is below the last block. A crossing that only makes that unavoidable is allowed, and the game says "Stuck!" when no crossing is left.
+- `hint` gives the next crossing of the best finish from here, or says how many times to undo. It costs nothing, and nor does `undo`.
+- The verdict shows the best score, but only `best` shows the best route.
+- No crossing can be made once everyone is across.
+- Names may be in any case, cut short or repeated. Commas, "and" and "the" are ignored, and "bicycle" means the bike.
+- `u`, `m`, `w`, `h`, `n`, `q` and `?` are short for undo, map, who, hint, next, quit and help.
+- Any day can be started at any time, and nothing is saved. The end of the input quits.
