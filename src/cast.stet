@@ -26,6 +26,7 @@ pub fn Piece.can_paddle(self) -> Bool { @stroke > 0 }
 // Returns the commuter whose landing this piece is bound for. A commuter is their own owner.
 pub fn Piece.owner(self) -> Piece {
   claim result.is_commuter()
+  claim if @role is :thing(owner) { result == owner } else { result == self }
 
   match @role {
     :commuter(_) => self
@@ -35,6 +36,8 @@ pub fn Piece.owner(self) -> Piece {
 
 // Returns how many blocks the piece's owner can walk back upstream.
 pub fn Piece.walk(self) -> Int {
+  claim @owner().role == :commuter(result)
+
   :commuter(blocks) = @owner().role else panic("every owner is a commuter")
   blocks
 }

@@ -4,22 +4,36 @@ import ./cast { Piece }
 // A load is a set, so nobody can be aboard twice, and the order of boarding can't matter.
 pub data Load { riders: Set<Piece> }
 
-pub fn Load.new(riders: [Piece]) -> Load { Load { riders: Set.of(riders) } }
+pub fn Load.new(riders: [Piece]) -> Load {
+  claim every piece: Piece { result.has(piece) == riders.has(piece) }
+
+  Load { riders: Set.of(riders) }
+}
 
 pub fn Load.has(self, piece: Piece) -> Bool { @riders.has(piece) }
 
 // Lists the riders in the cast's order, with commuters first.
 pub fn Load.list(self) -> List<Piece> {
   claim every piece: Piece { result.has(piece) == @has(piece) }
+  claim every i in 1..result.size { Int(result[i - 1]) < Int(result[i]) }
 
   Piece.all.filter(piece => @has(piece))
 }
 
 pub fn Load.kg(self) -> Int {
+  claim result == @list().sum(rider => rider.kg)
+
+  proof filter_sum(Piece.all, piece => @has(piece), piece => piece.kg)
   Piece.all.sum(piece => if @has(piece) { piece.kg } else { 0 })
 }
 
 pub fn Load.room(self) -> Int {
+  claim result == @list().sum(rider => rider.room)
+
+  // Nobody rides without taking up a space.
+  claim result >= @list().size
+
+  proof filter_sum(Piece.all, piece => @has(piece), piece => piece.room)
   Piece.all.sum(piece => if @has(piece) { piece.room } else { 0 })
 }
 
@@ -45,6 +59,15 @@ pub fn Load.drift(self, paddler: Piece) -> Int {
   claim if @has(paddler) { result >= 1 }
 
   @kg().ceil_div(paddler.stroke)
+}
+
+// Nobody rides for free, and nobody is counted twice.
+pub proof fn each_rider_counts_once(without: Load, rider: Piece, joined: Load) {
+  require not without.has(rider)
+  require every piece in Piece.all { joined.has(piece) == (without.has(piece) or piece == rider) }
+
+  claim joined.kg() == without.kg() + rider.kg and joined.kg() > without.kg()
+  claim joined.room() == without.room() + rider.room and joined.room() > without.room()
 }
 
 pub proof fn the_same_load_drifts_the_same(first: Load, second: Load, paddler: Piece) {
