@@ -131,6 +131,16 @@ fn Commute.obstacles_to_leaving(self, load: Load) -> List<Obstacle> {
 
   // If nobody can paddle, saying that nobody can fetch the things either would only be noise.
   if load.paddler() is not none { obstacles.append(@out_of_reach(load)) }
+  obstacles + clashes_aboard(load)
+}
+
+fn clashes_aboard(load: Load) -> List<Obstacle> {
+  claim result.is_empty() == every clash: Clash { not rides_together(load, clash) }
+  claim every obstacle in result {
+    obstacle is :clash_aboard(clash) and rides_together(load, clash)
+  }
+
+  var obstacles = List<Obstacle>()
   for clash in Clash.all {
     if clash.breaks_out(piece => load.has(piece)) { obstacles.push(:clash_aboard(clash)) }
   }
