@@ -39,6 +39,13 @@ pub type Commute {
   // Nobody has to walk upstream to get to the raft.
   claim every traveler in @travelers { traveler.place.block <= @raft.block }
 
+  // No commuter is left behind on the home bank.
+  claim every traveler in @travelers {
+    if traveler.piece.is_commuter() and traveler.place.bank is :home {
+      traveler.place.block == @raft.block
+    }
+  }
+
 // One reason why a crossing can't be made, with those who cause it.
 pub type Obstacle =
   | not_on_bank(Piece)
@@ -88,9 +95,17 @@ pub fn Commute.after(self, load: Load) -> Commute {
     load.paddler() is some(paddler) and result.raft.block == @raft.block + load.drift(paddler)
   }
 
-  // The raft and its riders change banks, and nobody else does.
+  // The raft and its riders change banks. The others stay put, or follow it down the home bank.
   claim if succeeds {
     result.raft.bank != @raft.bank and has_moved_only(self, result.travelers, load, result.raft)
+  }
+
+  // Nothing gets anywhere by itself: wherever it has moved to, a commuter is there with it.
+  claim if succeeds {
+    every i, was in @travelers {
+      place = result.travelers[i].place
+      place == was.place or is_with_a_commuter(result.travelers, place)
+    }
   }
 
   // A rider can walk to each thing that's loaded.
@@ -191,7 +206,7 @@ fn Commute.missed_landings(self, load: Load, arrival: Place) -> List<Obstacle> {
 // Commuters on the home bank keep level with the raft, and bring all that they can reach.
 fn followed_down(travelers: [Traveler], block: Int) -> List<Traveler> {
   claim result.size == travelers.size
-  claim every i, was in travelers { has_followed(was, result[i], block) }
+  claim every i, was in travelers { has_followed(travelers, was, result[i], block) }
   claim every piece: Piece, bank: Bank {
     stands_on(result, piece, bank) == stands_on(travelers, piece, bank)
   }
@@ -208,7 +223,7 @@ fn followed_down(travelers: [Traveler], block: Int) -> List<Traveler> {
 fn Commute.ferried(self, load: Load, arrival: Place) -> List<Traveler> {
   proved require @has_all_riders(load), arrival.bank != @raft.bank
 
-  claim has_moved_only(self, result, load, arrival)
+  claim result == @on_arrival(load, arrival)
   claim is_each_listed_once(result)
   claim every piece: Piece, bank: Bank {
     stands_on(result, piece, bank) == @would_stand_on(load, piece, bank)

@@ -44,13 +44,20 @@ spec fn is_within_walk(walker: Traveler, wanted: Traveler) -> Bool {
     and wanted.place.block >= walker.place.block - blocks
 }
 
-// Those who don't ride stay where they are, or move down the home bank to the raft's block.
-spec fn has_followed(was: Traveler, now: Traveler, block: Int) -> Bool {
+// On the home bank, a commuter moves down to the raft's block, and so does a thing that one of them
+// can walk to. Everything else stays exactly where it is.
+spec fn has_followed(ashore: [Traveler], was: Traveler, now: Traveler, block: Int) -> Bool {
+  is_carried = any walker in ashore { is_within_walk(walker, was) }
+  follows = was.place.bank is :home and (was.piece.role is :commuter(_) or is_carried)
   now.piece == was.piece
     and now.landing == was.landing
     and now.place.bank == was.place.bank
-    and (now.place.block == was.place.block
-      or (was.place.bank is :home and now.place.block == block))
+    and now.place.block == if follows { block } else { was.place.block }
+}
+
+// Returns where everyone stands as the riders step off, before anyone follows the raft.
+spec fn Commute.on_arrival(self, load: Load, arrival: Place) -> [Traveler] {
+  @travelers.map(was => if load.has(was.piece) { Traveler { ..was, place: arrival } } else { was })
 }
 
 spec fn has_moved_only(before: Commute, after: [Traveler], load: Load, arrival: Place) -> Bool {
@@ -58,8 +65,14 @@ spec fn has_moved_only(before: Commute, after: [Traveler], load: Load, arrival: 
     if load.has(was.piece) {
       was.place.bank == before.raft.bank and after[i] == Traveler { ..was, place: arrival }
     } else {
-      has_followed(was, after[i], arrival.block)
+      has_followed(before.on_arrival(load, arrival), was, after[i], arrival.block)
     }
+  }
+}
+
+spec fn is_with_a_commuter(travelers: [Traveler], place: Place) -> Bool {
+  any traveler in travelers {
+    traveler.piece.role is :commuter(_) and traveler.place == place
   }
 }
 
