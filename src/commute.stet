@@ -60,19 +60,58 @@ pub data Refusal { obstacles: List<Obstacle> }
 
 // Puts the party on the home bank at block 0. Returns none if it breaks a rule just by being there.
 pub fn start(room: Int, tickets: [Ticket]) -> Commute? {
-  raft = Place { bank: :home, block: 0 }
-  travelers = tickets.flat_map(ticket => {
-    ([ticket.commuter] + ticket.things).map(piece => Traveler {
-      piece,
-      landing: ticket.landing,
-      place: raft,
-    })
-  })
+  claim (result is not none) == can_set_out(tickets)
+  claim if result is some(commute) {
+    commute.room == room and commute.raft == Place { bank: :home, block: 0 }
+  }
 
+  // The whole party sets out, and nobody else.
+  claim if result is some(commute) {
+    every piece: Piece {
+      stands_on(commute.travelers, piece, :home) == is_booked(tickets, piece)
+    }
+  }
+
+  // Each of them is beside the raft, and bound for the landing on their ticket.
+  claim if result is some(commute) {
+    every traveler in commute.travelers {
+      traveler.place == commute.raft and any ticket in tickets {
+        is_on_ticket(ticket, traveler.piece) and traveler.landing == ticket.landing
+      }
+    }
+  }
+
+  raft = Place { bank: :home, block: 0 }
+  travelers = gathered(tickets, raft)
   is_unique = every i in 0..travelers.size, j in 0..i { travelers[i].piece != travelers[j].piece }
   is_ahead = travelers.all(traveler => traveler.landing >= 0)
   if not (is_unique and is_ahead and clashes_ashore(travelers).is_empty()) { return none }
   Commute { room, raft, travelers }
+}
+
+fn gathered(tickets: [Ticket], place: Place) -> List<Traveler> {
+  claim result.map(traveler => traveler.piece) == party_of(tickets)
+  claim every piece: Piece {
+    stands_on(result, piece, place.bank) == is_booked(tickets, piece)
+  }
+
+  claim every traveler in result {
+    traveler.place == place and any ticket in tickets {
+      is_on_ticket(ticket, traveler.piece) and traveler.landing == ticket.landing
+    }
+  }
+
+  claim every ticket in tickets {
+    any traveler in result { traveler.landing == ticket.landing }
+  }
+
+  tickets.flat_map(ticket => {
+    ([ticket.commuter] + ticket.things).map(piece => Traveler {
+      piece,
+      landing: ticket.landing,
+      place,
+    })
+  })
 }
 
 pub fn Commute.is_finished(self) -> Bool {

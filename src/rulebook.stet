@@ -20,6 +20,33 @@ spec fn is_peaceful(travelers: [Traveler]) -> Bool {
   every clash: Clash, bank: Bank { not is_left_together(travelers, clash, bank) }
 }
 
+spec fn is_on_ticket(ticket: Ticket, piece: Piece) -> Bool {
+  piece == ticket.commuter or ticket.things.has(piece)
+}
+
+spec fn is_booked(tickets: [Ticket], piece: Piece) -> Bool {
+  any ticket in tickets { is_on_ticket(ticket, piece) }
+}
+
+spec fn party_of(tickets: [Ticket]) -> [Piece] {
+  tickets.flat_map(ticket => [ticket.commuter] + ticket.things)
+}
+
+spec fn is_booked_twice(tickets: [Ticket]) -> Bool {
+  party = party_of(tickets)
+  any i in 0..party.size, j in 0..i { party[i] == party[j] }
+}
+
+spec fn can_set_out(tickets: [Ticket]) -> Bool {
+  not is_booked_twice(tickets)
+    and (every ticket in tickets { ticket.landing >= 0 })
+    and every clash: Clash {
+      if is_booked(tickets, clash.first) and is_booked(tickets, clash.second) {
+        is_booked(tickets, clash.minder)
+      }
+    }
+}
+
 spec fn rides_together(load: Load, clash: Clash) -> Bool {
   load.has(clash.first) and load.has(clash.second) and not load.has(clash.minder)
 }
