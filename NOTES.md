@@ -18,6 +18,7 @@ The spec is a short brief, so these are our readings of it.
 
 ## Other rules that a player would notice
 - A refusal gives all the reasons from the first stage that fails: being on the raft's bank, then leaving it, then arriving.
+- A thing is called out of reach only if it's upstream of the raft, and then even if nobody aboard can paddle.
 - A landing has slipped past once the raft is below the last block. A crossing that only makes that unavoidable is allowed, and the game says "Stuck!" when no crossing is left.
 - `hint` gives the next crossing of the best finish from here, or says how many times to undo. It costs nothing, and nor does `undo`.
 - The verdict shows the best score, but only `best` shows the best route.

@@ -182,10 +182,7 @@ fn Commute.obstacles_to_leaving(self, load: Load) -> List<Obstacle> {
   var obstacles = List<Obstacle>()
   if load.paddler() is none { obstacles.push(:no_paddler(riders)) }
   if load.room() > @room { obstacles.push(:overfull(riders)) }
-
-  // If nobody can paddle, saying that nobody can fetch the things either would only be noise.
-  if load.paddler() is not none { obstacles.append(@out_of_reach(load)) }
-  obstacles + clashes_aboard(load)
+  obstacles + @out_of_reach(load) + clashes_aboard(load)
 }
 
 fn clashes_aboard(load: Load) -> List<Obstacle> {
@@ -202,13 +199,16 @@ fn clashes_aboard(load: Load) -> List<Obstacle> {
   obstacles
 }
 
-// Things stay where they were left, so one of the riders has to bring each of them to the raft.
+// Things stay where they were left, so a rider has to fetch each one that's upstream of the raft.
 fn Commute.out_of_reach(self, load: Load) -> List<Obstacle> {
-  claim result.is_empty() == @can_fetch_all(load)
+  proved require @has_all_riders(load)
+
+  claim if has_paddler(load) { result.is_empty() == @can_fetch_all(load) }
   claim every obstacle in result { @is_true(obstacle, load) }
 
   stranded = @travelers.filter(wanted => {
     load.has(wanted.piece)
+      and wanted.place.block < @raft.block
       and not @travelers.any(rider => load.has(rider.piece) and rider.can_reach(wanted))
   })
 

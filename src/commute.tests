@@ -90,6 +90,19 @@ test "taking a thing back from the office bank needs a walk too" {
   expect commute.after(Load([:ada, :gymbag])).obstacles([:ada, :case]) is [:out_of_reach(_)]
 }
 
+test "a thing that's out of reach is named even if nobody can paddle" {
+  // The gymbag is at block 2 and the raft at 5, where Zeke has landed. He can walk back 1.
+  commute = started(2, [:ada, :zeke, :gymbag]).after_all([[:ada, :gymbag], [:ada], [:ada, :zeke]])
+  gymbag = Traveler { piece: :gymbag, landing: 50, place: Place { bank: :office, block: 2 } }
+  expect commute.obstacles([:zeke, :gymbag])
+    == [:no_paddler([:zeke, :gymbag]), :out_of_reach(gymbag)]
+  expect commute.obstacles([:gymbag]) == [:no_paddler([:gymbag]), :out_of_reach(gymbag)]
+}
+
+test "a thing that's beside the raft isn't out of reach, even with nobody to load it" {
+  expect started(2, [:ada, :case]).obstacles([:case]) == [:no_paddler([:case])]
+}
+
 expect start(2, [Ticket { commuter: :ada, landing: 5, things: [:case, :case] }]) is none
 expect start(2, [Ticket { commuter: :priya, landing: 5, things: [:lunch, :dog] }]) is none
 expect start(2, [Ticket { commuter: :ada, landing: -3 }]) is none

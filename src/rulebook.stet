@@ -154,8 +154,10 @@ spec fn Commute.is_true(self, obstacle: Obstacle, load: Load) -> Bool {
     :not_on_bank(piece) => load.has(piece) and not stands_on(@travelers, piece, @raft.bank)
     :no_paddler(riders) => riders == load.list() and not has_paddler(load)
     :overfull(riders) => riders == load.list() and load.room() > @room
-    :out_of_reach(wanted) =>
-      @travelers.has(wanted) and load.has(wanted.piece) and not @can_fetch(load, wanted)
+    :out_of_reach(wanted) => @travelers.has(wanted)
+      and load.has(wanted.piece)
+      and wanted.place.block < @raft.block
+      and not @can_fetch(load, wanted)
     :missed_landing(traveler, block) => @travelers.has(traveler)
       and block == @arrival_block(load)
       and would_miss(traveler, load, block)
