@@ -46,11 +46,12 @@ pub type Commute {
     }
   }
 
-// One reason why a crossing can't be made, with those who cause it.
+// One reason why a crossing can't be made, with those who cause it. It holds every fact that the
+// player is told, so that the claims cover those too.
 pub type Obstacle =
-  | not_on_bank(Piece)
+  | not_on_bank(Piece, Bank)
   | no_paddler(riders: List<Piece>)
-  | overfull(riders: List<Piece>)
+  | overfull(riders: List<Piece>, room: Int)
   | out_of_reach(Traveler)
   | clash_aboard(Clash)
   | clash_ashore(Clash, Bank)
@@ -177,11 +178,13 @@ fn Commute.obstacles_to_leaving(self, load: Load) -> List<Obstacle> {
 
   riders = load.list()
   missing = riders.filter(piece => not is_on_bank(@travelers, piece, @raft.bank))
-  if not missing.is_empty() { return missing.map(piece => Obstacle.not_on_bank(piece)) }
+  if not missing.is_empty() {
+    return missing.map(piece => Obstacle.not_on_bank(piece, @raft.bank))
+  }
 
   var obstacles = List<Obstacle>()
   if load.paddler() is none { obstacles.push(:no_paddler(riders)) }
-  if load.room() > @room { obstacles.push(:overfull(riders)) }
+  if load.room() > @room { obstacles.push(:overfull(riders, @room)) }
   obstacles + @out_of_reach(load) + clashes_aboard(load)
 }
 

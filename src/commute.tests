@@ -30,15 +30,16 @@ test "riders cross and drift, and the others stay on their bank" {
 
 test "a rider has to be on the raft's bank" {
   commute = started(2, [:ada, :omar]).after(Load([:ada]))
-  expect commute.obstacles([:ada, :omar, :dog]) == [:not_on_bank(:omar), :not_on_bank(:dog)]
+  expect commute.obstacles([:ada, :omar, :dog])
+    == [:not_on_bank(:omar, :office), :not_on_bank(:dog, :office)]
 }
 
 test "a load needs a paddler and room, and both faults are named" {
   commute = started(2, [:ada, :zeke, :bike])
   expect commute.obstacles([]) == [:no_paddler([])]
-  expect commute.obstacles([:ada, :bike]) == [:overfull([:ada, :bike])]
+  expect commute.obstacles([:ada, :bike]) == [:overfull([:ada, :bike], 2)]
   expect commute.obstacles([:zeke, :bike])
-    == [:no_paddler([:zeke, :bike]), :overfull([:zeke, :bike])]
+    == [:no_paddler([:zeke, :bike]), :overfull([:zeke, :bike], 2)]
 }
 
 test "a clash is refused on the raft and on either bank" {

@@ -66,10 +66,7 @@ fn Game.cross(edit self, load: Load) -> List<Text> {
   if @route.now().is_finished() { return wrapped("Everyone is across already.") + @prompt() }
 
   @route.cross(load) catch refusal {
-    now = @route.now()
-    reasons = refusal.obstacles.flat_map(
-      obstacle => bullet(wording.obstacle(obstacle, now.raft.bank, now.room))
-    )
+    reasons = refusal.obstacles.flat_map(obstacle => bullet(wording.obstacle(obstacle)))
     return wrapped("The raft stays where it is.") + reasons + @prompt()
   }
 

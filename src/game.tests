@@ -24,6 +24,11 @@ test "a refusal gives every reason, and leaves the picture as it was" {
   expect game.play("map") == before
 }
 
+test "a refusal names the bank that the raft is at" {
+  expect play(:monday, "ada priya; omar").contains("Omar isn't on the office bank, where the raft")
+  expect play(:monday, "a p; a; priya").contains("Priya isn't on the home bank, where the raft")
+}
+
 test "undo and restart go back" {
   expect play(:monday, "a p; a; undo; map") == play(:monday, "a p; map")
   expect play(:monday, "a p; a; restart") == play(:monday, "map")

@@ -151,9 +151,10 @@ spec fn Commute.is_allowed(self, load: Load) -> Bool {
 
 spec fn Commute.is_true(self, obstacle: Obstacle, load: Load) -> Bool {
   match obstacle {
-    :not_on_bank(piece) => load.has(piece) and not stands_on(@travelers, piece, @raft.bank)
+    :not_on_bank(piece, bank) =>
+      bank == @raft.bank and load.has(piece) and not stands_on(@travelers, piece, bank)
     :no_paddler(riders) => riders == load.list() and not has_paddler(load)
-    :overfull(riders) => riders == load.list() and load.room() > @room
+    :overfull(riders, room) => riders == load.list() and room == @room and load.room() > room
     :out_of_reach(wanted) => @travelers.has(wanted)
       and load.has(wanted.piece)
       and wanted.place.block < @raft.block

@@ -36,21 +36,20 @@ pub fn crossing(load: Load, toward: Bank) -> Text {
   "{name(paddler)} paddles {trip}: {load.kg()} kg at {paddler.stroke} kg a block drifts {blocks(load.drift(paddler))}."
 }
 
-// Explains an obstacle to a crossing, given the bank that the raft is at and the room on it.
-pub fn obstacle(obstacle: Obstacle, bank: Bank, room: Int) -> Text {
+pub fn obstacle(obstacle: Obstacle) -> Text {
   capitalized(match obstacle {
-    :not_on_bank(piece) => "{name(piece)} isn't on {bank_name(bank)}, where the raft is."
+    :not_on_bank(piece, bank) => "{name(piece)} isn't on {bank_name(bank)}, where the raft is."
     :no_paddler([]) => "the raft can't cross empty."
     :no_paddler(riders) => "{names(riders)} can't paddle."
-    :overfull(riders) => {
+    :overfull(riders, room) => {
       wide =
         riders.filter(piece => piece.room > 1).map(piece => " ({name(piece)} takes {piece.room})")
       "{names(riders)} would need {Load(riders).room()} spaces{wide.join("")}, and the raft has {room}."
     }
     :out_of_reach(thing) => "{name(thing.piece)} was left at block {thing.place.block}, and no rider can walk that far back upstream."
     :clash_aboard(clash) => "on the raft without {name(clash.minder)}, {trouble(clash)}."
-    :clash_ashore(clash, where_left) =>
-      "on {bank_name(where_left)} without {name(clash.minder)}, {trouble(clash)}."
+    :clash_ashore(clash, bank) =>
+      "on {bank_name(bank)} without {name(clash.minder)}, {trouble(clash)}."
     :missed_landing(late, block) => {
       walker = "{name(late.piece.owner())} can walk back {late.piece.walk()}"
       "block {block} is too far down for {name(late.piece)}: the landing is at {late.landing}, and {walker}."

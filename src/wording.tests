@@ -12,10 +12,12 @@ expect crossing(Load([:dog, :priya, :omar]), :office)
 test "each obstacle has its own words" {
   lunch = Traveler { piece: :lunch, landing: 4, place: Place { bank: :home, block: 2 } }
   (cause, words) = each<(Obstacle, Str)>(
-    (:not_on_bank(:dog), "The dog isn't on the home bank, where the raft is."),
+    (:not_on_bank(:dog, :home), "The dog isn't on the home bank, where the raft is."),
+    (:not_on_bank(:omar, :office), "Omar isn't on the office bank, where the raft is."),
+    (:no_paddler([]), "The raft can't cross empty."),
     (:no_paddler([:zeke, :case]), "Zeke and the case can't paddle."),
     (
-      :overfull([:ada, :bike]),
+      :overfull([:ada, :bike], 2),
       "Ada and the bike would need 3 spaces (the bike takes 2), and the raft has 2.",
     ),
     (
@@ -35,19 +37,19 @@ test "each obstacle has its own words" {
       "Block 8 is too far down for the lunch: the landing is at 4, and Priya can walk back 3.",
     ),
   )
-  expect obstacle(cause, :home, 2) == words
+  expect obstacle(cause) == words
 }
 
 fn culprits(cause: Obstacle) -> List<Piece> {
   match cause {
-    :not_on_bank(piece) => [piece]
-    :no_paddler(riders) | :overfull(riders) => riders
+    :not_on_bank(piece, _) => [piece]
+    :no_paddler(riders) | :overfull(riders, _) => riders
     :out_of_reach(traveler) | :missed_landing(traveler, _) => [traveler.piece]
     :clash_aboard(clash) | :clash_ashore(clash, _) => [clash.first, clash.second, clash.minder]
   }
 }
 
-test "an obstacle's words name all who cause it" (cause: Obstacle, bank: Bank) {
-  words = obstacle(cause, bank, 2)
+test "an obstacle's words name all who cause it" (cause: Obstacle) {
+  words = obstacle(cause)
   expect culprits(cause).all(piece => words.contains(piece.label))
 }
