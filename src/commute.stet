@@ -41,7 +41,7 @@ pub type Commute {
 
   // No commuter is left behind on the home bank.
   claim every traveler in @travelers {
-    if traveler.piece.is_commuter() and traveler.place.bank is :home {
+    if traveler.piece.role is :commuter(_) and traveler.place.bank is :home {
       traveler.place.block == @raft.block
     }
   }
@@ -157,7 +157,15 @@ pub fn Commute.after(self, load: Load) -> Commute {
     refusal.obstacles.size > 0 and every obstacle in refusal.obstacles { @is_true(obstacle, load) }
   }
 
-  // Until the raft can leave, there's no arrival to find fault with.
+  // A refusal gives all the reasons from the first stage that fails, and no others.
+  claim if fails Refusal(refusal) {
+    every obstacle: Obstacle {
+      refusal.obstacles.has(obstacle) == @is_reason(obstacle, load)
+    }
+  }
+
+  // Until the riders are there and the raft can leave, there's no arrival to find fault with.
+  refuse_if_any(@obstacles_to_boarding(load))
   refuse_if_any(@obstacles_to_leaving(load))
   paddler = load.paddler() else panic("a load with no paddler has been refused")
 
@@ -172,16 +180,34 @@ fn refuse_if_any(take obstacles: List<Obstacle>) {
   if not obstacles.is_empty() { fail Refusal { obstacles } }
 }
 
-fn Commute.obstacles_to_leaving(self, load: Load) -> List<Obstacle> {
-  claim result.is_empty() == @can_leave(load)
-  claim every obstacle in result { @is_true(obstacle, load) }
-
-  riders = load.list()
-  missing = riders.filter(piece => not is_on_bank(@travelers, piece, @raft.bank))
-  if not missing.is_empty() {
-    return missing.map(piece => Obstacle.not_on_bank(piece, @raft.bank))
+fn Commute.obstacles_to_boarding(self, load: Load) -> List<Obstacle> {
+  claim result.is_empty() == @has_all_riders(load)
+  claim every obstacle: Obstacle {
+    result.has(obstacle) == (stage_of(obstacle) is :boarding and @is_true(obstacle, load))
   }
 
+  missing = load.list().filter(piece => not is_on_bank(@travelers, piece, @raft.bank))
+  obstacles = missing.map(piece => Obstacle.not_on_bank(piece, @raft.bank))
+  prove every piece: Piece {
+    obstacles.has(:not_on_bank(piece, @raft.bank)) == missing.has(piece)
+  }
+
+  prove every piece: Piece {
+    missing.has(piece) == @is_true(:not_on_bank(piece, @raft.bank), load)
+  }
+
+  obstacles
+}
+
+fn Commute.obstacles_to_leaving(self, load: Load) -> List<Obstacle> {
+  proved require @has_all_riders(load)
+
+  claim result.is_empty() == @can_leave(load)
+  claim every obstacle: Obstacle {
+    result.has(obstacle) == (stage_of(obstacle) is :leaving and @is_true(obstacle, load))
+  }
+
+  riders = load.list()
   var obstacles = List<Obstacle>()
   if load.paddler() is none { obstacles.push(:no_paddler(riders)) }
   if load.room() > @room { obstacles.push(:overfull(riders, @room)) }
@@ -190,8 +216,8 @@ fn Commute.obstacles_to_leaving(self, load: Load) -> List<Obstacle> {
 
 fn clashes_aboard(load: Load) -> List<Obstacle> {
   claim result.is_empty() == every clash: Clash { not rides_together(load, clash) }
-  claim every obstacle in result {
-    obstacle is :clash_aboard(clash) and rides_together(load, clash)
+  claim every obstacle: Obstacle {
+    result.has(obstacle) == (obstacle is :clash_aboard(clash) and rides_together(load, clash))
   }
 
   var obstacles = List<Obstacle>()
@@ -207,7 +233,9 @@ fn Commute.out_of_reach(self, load: Load) -> List<Obstacle> {
   proved require @has_all_riders(load)
 
   claim if has_paddler(load) { result.is_empty() == @can_fetch_all(load) }
-  claim every obstacle in result { @is_true(obstacle, load) }
+  claim every obstacle: Obstacle {
+    result.has(obstacle) == (obstacle is :out_of_reach(_) and @is_true(obstacle, load))
+  }
 
   stranded = @travelers.filter(wanted => {
     load.has(wanted.piece)
@@ -230,11 +258,12 @@ fn Traveler.can_reach(self, wanted: Traveler) -> Bool {
 fn Commute.missed_landings(self, load: Load, arrival: Place) -> List<Obstacle> {
   claim result.is_empty()
     == every traveler in @travelers { not would_miss(traveler, load, arrival.block) }
-  claim every obstacle in result {
-    obstacle is :missed_landing(traveler, block)
-      and block == arrival.block
-      and @travelers.has(traveler)
-      and would_miss(traveler, load, block)
+  claim every obstacle: Obstacle {
+    result.has(obstacle)
+      == (obstacle is :missed_landing(traveler, block)
+        and block == arrival.block
+        and @travelers.has(traveler)
+        and would_miss(traveler, load, block))
   }
 
   late = @travelers.filter(traveler => {
@@ -278,8 +307,9 @@ fn Commute.ferried(self, load: Load, arrival: Place) -> List<Traveler> {
 
 fn clashes_ashore(travelers: [Traveler]) -> List<Obstacle> {
   claim result.is_empty() == is_peaceful(travelers)
-  claim every obstacle in result {
-    obstacle is :clash_ashore(clash, bank) and is_left_together(travelers, clash, bank)
+  claim every obstacle: Obstacle {
+    result.has(obstacle)
+      == (obstacle is :clash_ashore(clash, bank) and is_left_together(travelers, clash, bank))
   }
 
   var obstacles = List<Obstacle>()

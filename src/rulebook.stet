@@ -166,3 +166,23 @@ spec fn Commute.is_true(self, obstacle: Obstacle, load: Load) -> Bool {
     :clash_ashore(clash, bank) => @would_leave_together(load, clash, bank)
   }
 }
+
+// A crossing is judged in stages, and a refusal stops at the first that fails.
+type Stage = boarding | leaving | arriving
+
+spec fn stage_of(obstacle: Obstacle) -> Stage {
+  match obstacle {
+    :not_on_bank(_, _) => :boarding
+    :no_paddler(_) | :overfull(_, _) | :out_of_reach(_) | :clash_aboard(_) => :leaving
+    :clash_ashore(_, _) | :missed_landing(_, _) => :arriving
+  }
+}
+
+spec fn Commute.stage_reached(self, load: Load) -> Stage {
+  if not @has_all_riders(load) { return :boarding }
+  if @can_leave(load) { :arriving } else { :leaving }
+}
+
+spec fn Commute.is_reason(self, obstacle: Obstacle, load: Load) -> Bool {
+  stage_of(obstacle) == @stage_reached(load) and @is_true(obstacle, load)
+}
