@@ -1,14 +1,15 @@
 // A plain version of the game, written from the rules as the player reads them. It has its own
 // copy of the cast's numbers, and takes only each day's tickets and room from the code.
-import ./cast { Piece }
-import ./commute { Commute }
+import ./cast { Clash, Piece }
+import ./commute { Bank, Commute, Obstacle, Place, Traveler }
 import ./load { Load }
 import ./route { Route, Score }
 import ./solver
 import ./week { Day }
 
-data Spot { piece: Piece, last_block: Int, is_across: Bool = false, block: Int = 0 }
+data Spot { piece: Piece, landing: Int, last_block: Int, is_across: Bool = false, block: Int = 0 }
 data Model { room: Int, spots: List<Spot>, is_across: Bool = false, block: Int = 0 }
+type Outcome = crossed(Model) | refused(List<Obstacle>)
 
 table weight(piece: Piece) -> Int {
   :omar             => 90
@@ -29,10 +30,19 @@ table legs(piece: Piece) -> Int? {
   else   => none
 }
 
-fn is_trouble(group: [Piece]) -> Bool {
+fn troubles(group: [Piece]) -> List<Clash> {
+  var found = List<Clash>()
   is_dog_loose = group.has(:dog) and not group.has(:omar)
-  (is_dog_loose and (group.has(:lunch) or group.has(:zeke)))
-    or (group.has(:zeke) and group.has(:case) and not group.has(:ada))
+  if is_dog_loose and group.has(:lunch) { found.push(:dog_eats_lunch) }
+  if is_dog_loose and group.has(:zeke) { found.push(:dog_scares_zeke) }
+  if group.has(:zeke) and group.has(:case) and not group.has(:ada) { found.push(:zeke_snoops) }
+  found
+}
+
+fn stroke(riders: [Piece]) -> Int? {
+  if riders.has(:ada) { return 70 }
+  if riders.has(:omar) { return 60 }
+  if riders.has(:priya) { 50 } else { none }
 }
 
 fn can_get(walkers: [Spot], wanted: Spot) -> Bool {
@@ -41,41 +51,68 @@ fn can_get(walkers: [Spot], wanted: Spot) -> Bool {
   )
 }
 
+fn bank(is_across: Bool) -> Bank {
+  if is_across { :office } else { :home }
+}
+
+fn Spot.traveler(self) -> Traveler {
+  place = Place { bank: bank(@is_across), block: @block }
+  Traveler { piece: @piece, landing: @landing, place }
+}
+
 fn Model.new(day: Day) -> Model {
   var spots = List<Spot>()
   for ticket in day.tickets() {
     last_block = ticket.landing + (legs(ticket.commuter) else panic("a thing has a ticket"))
-    for piece in [ticket.commuter] + ticket.things { spots.push(Spot { piece, last_block }) }
+    for piece in [ticket.commuter] + ticket.things {
+      spots.push(Spot { piece, landing: ticket.landing, last_block })
+    }
   }
 
   Model { room: day.room, spots }
 }
 
-fn Model.after(self, riders: [Piece]) -> Model? {
-  if riders.size + riders.count(piece => piece == :bike) > @room { return none }
-  aboard = @spots.filter(spot => riders.has(spot.piece) and spot.is_across == @is_across)
-  if aboard.size != riders.size or is_trouble(riders) { return none }
-  if not aboard.all(spot => can_get(aboard, spot)) { return none }
+fn Model.on_bank(self, is_across: Bool) -> List<Piece> {
+  @spots.filter(spot => spot.is_across == is_across).map(spot => spot.piece)
+}
 
-  stroke = if riders.has(:ada) {
-    70
-  } else if riders.has(:omar) {
-    60
-  } else if riders.has(:priya) {
-    50
-  } else {
-    return none
+fn Model.faults_in_leaving(self, riders: [Piece]) -> List<Obstacle> {
+  var faults = troubles(riders).map(clash => Obstacle.clash_aboard(clash))
+  named = Piece.all.filter(piece => riders.has(piece))
+  if stroke(riders) is none { faults.push(:no_paddler(named)) }
+  if riders.size + riders.count(piece => piece == :bike) > @room {
+    faults.push(:overfull(named, @room))
   }
+
+  aboard = @spots.filter(spot => riders.has(spot.piece))
+  for spot in aboard {
+    if spot.block != @block and not can_get(aboard, spot) {
+      faults.push(:out_of_reach(spot.traveler()))
+    }
+  }
+
+  faults
+}
+
+fn Model.outcome(self, riders: [Piece]) -> Outcome {
+  here = @on_bank(@is_across)
+  absent = riders.filter(piece => not here.has(piece))
+  if not absent.is_empty() {
+    return :refused(absent.map(piece => Obstacle.not_on_bank(piece, bank(@is_across))))
+  }
+
+  var faults = @faults_in_leaving(riders)
+  if not faults.is_empty() { return :refused(faults) }
 
   var next = Model { ..self, is_across: not @is_across }, left = riders.sum(piece => weight(piece))
   while left > 0 {
-    left -= stroke
+    left -= stroke(riders) else panic("the raft has left without a paddler")
     next.block += 1
   }
 
   for edit spot in next.spots {
     if (riders.has(spot.piece) or not spot.is_across) and next.block > spot.last_block {
-      return none
+      faults.push(:missed_landing(spot.traveler(), next.block))
     }
 
     if riders.has(spot.piece) {
@@ -83,17 +120,24 @@ fn Model.after(self, riders: [Piece]) -> Model? {
     }
   }
 
-  at_home = next.spots.filter(spot => not spot.is_across)
-  across = next.spots.filter(spot => spot.is_across)
-  if is_trouble(at_home.map(spot => spot.piece)) or is_trouble(across.map(spot => spot.piece)) {
-    return none
+  for is_across in [false, true] {
+    for clash in troubles(next.on_bank(is_across)) {
+      faults.push(:clash_ashore(clash, bank(is_across)))
+    }
   }
 
+  if not faults.is_empty() { return :refused(faults) }
+
+  at_home = next.spots.filter(spot => not spot.is_across)
   for edit spot in next.spots {
     if not spot.is_across and can_get(at_home, spot) { spot.block = next.block }
   }
 
-  next
+  :crossed(next)
+}
+
+fn Model.after(self, riders: [Piece]) -> Model? {
+  if @outcome(riders) is :crossed(next) { next } else { none }
 }
 
 // Lists every group of those on the raft's bank.
@@ -104,6 +148,14 @@ fn Model.groups(self) -> List<List<Piece>> {
   }
 
   groups
+}
+
+// Lists some groups that aren't all on the raft's bank: each piece that's absent, and the whole
+// cast.
+fn Model.absentees(self) -> List<List<Piece>> {
+  here = @on_bank(@is_across)
+  absent: List<List<Piece>> = Piece.all.filter(piece => not here.has(piece)).map(piece => [piece])
+  absent + [copy Piece.all]
 }
 
 // Tries every way to go on, depth first, and returns the best score for what's left.
@@ -123,38 +175,41 @@ fn Model.best(self, edit known: Map<Model, Score?>) -> Score? {
   best
 }
 
-fn try_load(commute: Commute, riders: [Piece]) -> Commute? {
-  commute.after(Load(riders)) catch _ { none }
+fn reasons_against(commute: Commute, riders: [Piece]) -> List<Obstacle> {
+  _ = commute.after(Load(riders)) catch refusal { return refusal.obstacles }
+  []
 }
 
 fn is_same(commute: Commute, model: Model) -> Bool {
   (commute.raft.bank is :office, commute.raft.block) == (model.is_across, model.block)
     and model.spots == commute.travelers.map(traveler => Spot {
       piece: traveler.piece,
+      landing: traveler.landing,
       last_block: traveler.last_block(),
       is_across: traveler.place.bank is :office,
       block: traveler.place.block,
     })
 }
 
-test "every group, in every position of the week, crosses as it does in the model" {
+test "every group, in every position of the week, crosses or is refused as it is in the model" {
   set_time_limit(120s)
   day = each(Day.all)
   var waiting: List<(Commute, Model)> = [(day.start(), Model(day))], seen = Set<Model>()
   while waiting.pop() is some((commute, model)) {
     var can_move = false
-    for group in model.groups() {
-      actual = try_load(commute, group)
-      next = model.after(group) else {
-        expect actual is none
-        continue
+    for group in model.groups() + model.absentees() {
+      match model.outcome(group) {
+        :refused(faults) => {
+          reasons = reasons_against(commute, group)
+          expect reasons.size == faults.size and faults.all(fault => reasons.has(fault))
+        }
+        :crossed(next) => {
+          after = commute.after(Load(group))
+          expect is_same(after, next)
+          can_move = true
+          if seen.add(next) { waiting.push((after, next)) }
+        }
       }
-
-      after = actual else panic("{group} was refused")
-      expect is_same(after, next)
-      can_move = true
-      if not seen.has(next) { waiting.push((after, next)) }
-      seen.add(next)
     }
 
     expect solver.can_move(commute) == can_move
