@@ -7,8 +7,15 @@ import ./route { Route, Score }
 import ./solver
 import ./week { Day }
 
-data Spot { piece: Piece, landing: Int, last_block: Int, is_across: Bool = false, block: Int = 0 }
-data Model { room: Int, spots: List<Spot>, is_across: Bool = false, block: Int = 0 }
+pub data Spot {
+  piece: Piece,
+  landing: Int,
+  last_block: Int,
+  is_across: Bool = false,
+  block: Int = 0,
+}
+
+pub data Model { room: Int, spots: List<Spot>, is_across: Bool = false, block: Int = 0 }
 type Outcome = crossed(Model) | refused(List<Obstacle>)
 
 table weight(piece: Piece) -> Int {
@@ -71,6 +78,8 @@ fn Model.new(day: Day) -> Model {
 
   Model { room: day.room, spots }
 }
+
+pub fn Model.is_finished(self) -> Bool { @spots.all(spot => spot.is_across) }
 
 fn Model.on_bank(self, is_across: Bool) -> List<Piece> {
   @spots.filter(spot => spot.is_across == is_across).map(spot => spot.piece)
@@ -160,7 +169,7 @@ fn Model.absentees(self) -> List<List<Piece>> {
 
 // Tries every way to go on, depth first, and returns the best score for what's left.
 fn Model.best(self, edit known: Map<Model, Score?>) -> Score? {
-  if @spots.all(spot => spot.is_across) { return Score { crossings: 0, drift: @block } }
+  if @is_finished() { return Score { crossings: 0, drift: @block } }
   if known.get(self) is some(score) { return score }
 
   var scores = List<Score>()
@@ -173,6 +182,31 @@ fn Model.best(self, edit known: Map<Model, Score?>) -> Score? {
   best = scores.min_by(score => (score.crossings, score.drift))
   known[self] = best
   best
+}
+
+// A point that a player can reach, with the route there and the best score that's still possible.
+pub data Position { route: Route, model: Model, best: Score? }
+
+// Lists every position that can be reached on a day, each by one of the routes to it.
+pub fn positions(day: Day) -> List<Position> {
+  var found = List<Position>(), known = Map<Model, Score?>(), seen = Set<Model>()
+  var waiting: List<(Route, Model)> = [(Route(day.start()), Model(day))]
+  while waiting.pop() is some((route, model)) {
+    made = route.crossings.size
+    best = model.best(edit known).map(rest => Score { ..rest, crossings: made + rest.crossings })
+    found.push(Position { route, model, best })
+    if model.is_finished() { continue }
+
+    for group in model.groups() {
+      next = model.after(group) else continue
+      if not seen.add(next) { continue }
+      var longer = route
+      longer.cross(Load(group))
+      waiting.push((longer, next))
+    }
+  }
+
+  found
 }
 
 fn reasons_against(commute: Commute, riders: [Piece]) -> List<Obstacle> {
@@ -213,26 +247,5 @@ test "every group, in every position of the week, crosses or is refused as it is
     }
 
     expect solver.can_move(commute) == can_move
-  }
-}
-
-test "no commute beats the solver's, from the start or from any point on a day's ramble" {
-  set_time_limit(120s)
-  day = each(Day.all)
-  var known = Map<Model, Score?>()
-  for stride in [1, 2, 3, 5] {
-    var route = Route(day.start()), model = Model(day)
-    loop {
-      made = route.crossings.size
-      expected =
-        model.best(edit known).map(rest => Score { ..rest, crossings: made + rest.crossings })
-      expect solver.best_finish(route)?.score() == expected
-
-      allowed = model.groups().filter(group => model.after(group) is not none)
-      if allowed.is_empty() or route.now().is_finished() { break }
-      group = allowed[stride * (made + 1) % allowed.size]
-      route.cross(Load(group))
-      model = model.after(group) else panic("the group was allowed")
-    }
   }
 }

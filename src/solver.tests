@@ -1,3 +1,4 @@
+import ./model
 import ./route { Score }
 import ./week { Day }
 
@@ -27,4 +28,18 @@ test "a route can be lost before it runs out of moves" {
 
   route.cross(Load([:ada]))
   expect not can_move(route.now())
+}
+
+test "no commute beats the solver's, from any position of the week" {
+  set_time_limit(300s)
+  for position in model.positions(each(Day.all)) {
+    found = best_finish(position.route)
+    expect found?.score() == position.best
+
+    // Its route goes on from the player's, all the way to the finish.
+    best = found else continue
+    made = position.route.crossings
+    expect best.start == position.route.start and best.crossings.first_items(made.size) == made
+    expect best.now().is_finished()
+  }
 }
