@@ -145,12 +145,12 @@ fn Model.outcome(self, riders: [Piece]) -> Outcome {
   :crossed(next)
 }
 
-fn Model.after(self, riders: [Piece]) -> Model? {
+pub fn Model.after(self, riders: [Piece]) -> Model? {
   if @outcome(riders) is :crossed(next) { next } else { none }
 }
 
 // Lists every group of those on the raft's bank.
-fn Model.groups(self) -> List<List<Piece>> {
+pub fn Model.groups(self) -> List<List<Piece>> {
   var groups: List<List<Piece>> = [[]]
   for spot in @spots {
     if spot.is_across == @is_across { groups.append(groups.map(group => group + [spot.piece])) }
@@ -168,7 +168,7 @@ fn Model.absentees(self) -> List<List<Piece>> {
 }
 
 // Tries every way to go on, depth first, and returns the best score for what's left.
-fn Model.best(self, edit known: Map<Model, Score?>) -> Score? {
+pub fn Model.best(self, edit known: Map<Model, Score?>) -> Score? {
   if @is_finished() { return Score { crossings: 0, drift: @block } }
   if known.get(self) is some(score) { return score }
 
@@ -185,16 +185,18 @@ fn Model.best(self, edit known: Map<Model, Score?>) -> Score? {
 }
 
 // A point that a player can reach, with the route there and the best score that's still possible.
-pub data Position { route: Route, model: Model, best: Score? }
+// `lost_crossings` counts those of its crossings after which there was no way to finish.
+pub data Position { route: Route, model: Model, best: Score?, lost_crossings: Int }
 
 // Lists every position that can be reached on a day, each by one of the routes to it.
 pub fn positions(day: Day) -> List<Position> {
   var found = List<Position>(), known = Map<Model, Score?>(), seen = Set<Model>()
-  var waiting: List<(Route, Model)> = [(Route(day.start()), Model(day))]
-  while waiting.pop() is some((route, model)) {
+  var waiting: List<(Route, Model, Int)> = [(Route(day.start()), Model(day), 0)]
+  while waiting.pop() is some((route, model, lost_before)) {
     made = route.crossings.size
     best = model.best(edit known).map(rest => Score { ..rest, crossings: made + rest.crossings })
-    found.push(Position { route, model, best })
+    lost_crossings = if best is none { lost_before + 1 } else { 0 }
+    found.push(Position { route, model, best, lost_crossings })
     if model.is_finished() { continue }
 
     for group in model.groups() {
@@ -202,7 +204,7 @@ pub fn positions(day: Day) -> List<Position> {
       if not seen.add(next) { continue }
       var longer = route
       longer.cross(Load(group))
-      waiting.push((longer, next))
+      waiting.push((longer, next, lost_crossings))
     }
   }
 
