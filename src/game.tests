@@ -1,3 +1,6 @@
+import ./commute { Bank, Obstacle }
+import ./model { Model }
+
 // Plays lines that are separated by semicolons, and returns the answer to the last.
 fn Game.play(edit self, lines: Str) -> Text {
   var answer = List<Text>()
@@ -72,4 +75,77 @@ test "the player can move on a day, or jump to one" {
   expect play(:monday, "a p; next") == play(:friday, "tuesday")
   expect play(:monday, "a p; next; map") == play(:tuesday, "map")
   expect play(:friday, "next").starts_with("Friday is the last day.")
+}
+
+// Joins lines as the player reads them, whichever way they were wrapped.
+fn flowed(lines: [Text]) -> Text { lines.join(" ").words().list().join(" ") }
+
+fn expected_prompt(day: Day, now: Model, made: Int) -> Text {
+  if now.is_finished() {
+    onward = ["next for Tuesday", "next for Wednesday", "next for Thursday", "next for Friday"]
+    return "restart to try again, or {onward.get(Int(day)) else "quit for the weekend"}."
+  }
+
+  if now.groups().all(group => now.after(group) is none) {
+    return "Stuck! No crossing can be made from here. Type undo or restart."
+  }
+
+  bank = if now.is_across { "office" } else { "home" }
+  "Crossing {made + 1}, from block {now.block} on the {bank} bank, with {now.room} spaces. Who rides?"
+}
+
+// Types the riders' names, checks the answer against the model, and returns where they got to.
+fn Game.send(edit self, now: Model, riders: [Piece]) -> Model? {
+  before = @route
+  answer = flowed(@respond(riders.map(piece => piece.label).join(" ")))
+  if now.is_finished() {
+    expect answer.starts_with("Everyone is across already.") and @route == before
+    return none
+  }
+
+  made = before.crossings.size
+  match now.outcome(riders) {
+    :refused(faults) => {
+      [opening, reasons] =
+        answer.split_text("The raft stays where it is.").list() else panic("{answer}")
+      prompt = " {expected_prompt(@day, now, made)}"
+      expect opening == "" and reasons.ends_with(prompt) and @route == before
+
+      bullets = reasons.trim_suffix(prompt).split_text(" - ").list()
+      expected = faults.map(fault => wording.obstacle(fault))
+      expect bullets[1..].map(bullet => copy bullet).sorted() == expected.sorted()
+      none
+    }
+    :crossed(next) => {
+      toward = if next.is_across { Bank.office } else { :home }
+      story = wording.crossing(Load(riders), toward)
+      expect story.ends_with("drifts {wording.blocks(next.block - now.block)}.")
+      expect answer.starts_with("{story} {flowed(picture.draw(@route))}")
+      expect answer.ends_with(expected_prompt(@day, next, made + 1))
+      expect answer.contains("Everyone is at work") == next.is_finished()
+      expect model.is_same(@route.now(), next)
+      next
+    }
+  }
+}
+
+// Typing every group in every position would take minutes. So a group is typed if it's allowed, or
+// if its refusal has a reason that the day hasn't yet shown from that bank.
+test "in every position of the week, the answer to a crossing tells the truth" {
+  set_time_limit(300s)
+  day = each(Day.all)
+  var shown = Set<(Bool, Obstacle)>()
+  for position in model.positions(day) {
+    now = position.model
+    strays = now.spots.filter(spot => spot.is_across != now.is_across)
+    for riders in now.groups()[1..] + strays.map(spot => [spot.piece]) {
+      if now.outcome(riders) is :refused(faults) {
+        if faults.all(fault => shown.has((now.is_across, fault))) { continue }
+        for fault in faults { shown.add((now.is_across, fault)) }
+      }
+
+      var game = Game { day, route: position.route }
+      _ = game.send(now, riders)
+    }
+  }
 }

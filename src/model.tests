@@ -16,7 +16,7 @@ pub data Spot {
 }
 
 pub data Model { room: Int, spots: List<Spot>, is_across: Bool = false, block: Int = 0 }
-type Outcome = crossed(Model) | refused(List<Obstacle>)
+pub type Outcome = crossed(Model) | refused(List<Obstacle>)
 
 table weight(piece: Piece) -> Int {
   :omar             => 90
@@ -67,7 +67,7 @@ fn Spot.traveler(self) -> Traveler {
   Traveler { piece: @piece, landing: @landing, place }
 }
 
-fn Model.new(day: Day) -> Model {
+pub fn Model.new(day: Day) -> Model {
   var spots = List<Spot>()
   for ticket in day.tickets() {
     last_block = ticket.landing + (legs(ticket.commuter) else panic("a thing has a ticket"))
@@ -103,7 +103,7 @@ fn Model.faults_in_leaving(self, riders: [Piece]) -> List<Obstacle> {
   faults
 }
 
-fn Model.outcome(self, riders: [Piece]) -> Outcome {
+pub fn Model.outcome(self, riders: [Piece]) -> Outcome {
   here = @on_bank(@is_across)
   absent = riders.filter(piece => not here.has(piece))
   if not absent.is_empty() {
@@ -216,7 +216,7 @@ fn reasons_against(commute: Commute, riders: [Piece]) -> List<Obstacle> {
   []
 }
 
-fn is_same(commute: Commute, model: Model) -> Bool {
+pub fn is_same(commute: Commute, model: Model) -> Bool {
   (commute.raft.bank is :office, commute.raft.block) == (model.is_across, model.block)
     and model.spots == commute.travelers.map(traveler => Spot {
       piece: traveler.piece,
