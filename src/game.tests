@@ -58,6 +58,15 @@ test "help and who answer without moving anything" {
   expect play(:monday, "a p; help; who; map") == play(:monday, "a p; map")
 }
 
+test "hint and best cost nothing" {
+  expect play(:monday, "a p; hint; best; map") == play(:monday, "a p; map")
+  expect play(:monday, "a; a; hint; best; map") == play(:monday, "a; a; map")
+}
+
+test "a finished commute can be undone, and finished again" {
+  expect play(:monday, "a p; a; a c; a; a o; undo; a o") == play(:monday, "a p; a; a c; a; a o")
+}
+
 test "following the hints makes a perfect commute" {
   var game = Game(each(Day.all)), answer = ""
   while not game.route.now().is_finished() {
@@ -147,5 +156,79 @@ test "in every position of the week, the answer to a crossing tells the truth" {
       var game = Game { day, route: position.route }
       _ = game.send(now, riders)
     }
+  }
+}
+
+// A pick chooses among the crossings that are allowed, since few random groups are.
+type Step =
+  | allowed(pick: u8)
+  | group(picks: [u8; 3])
+  | undo
+  | restart
+  | next
+  | play(Day)
+  | idle(Idle)
+
+table Idle | line: Str {
+  map      | "map"
+  who      | "who"
+  help     | "help"
+  blank    | ""
+  stranger | "ada xavier"
+}
+
+type Steps = List<Step> where it.size <= 40
+
+test "a sitting agrees with a plain stack of positions" (first_day: Day, steps: Steps) {
+  set_time_limit(120s)
+  var game = Game(first_day), day = first_day, now = Model(first_day)
+  var past = List<(Model, List<Piece>)>()
+  for step in steps {
+    var riders = List<Piece>(), line: Text = "map", new_day: Day? = none
+    match step {
+      :allowed(pick) => {
+        allowed = now.groups().filter(group => now.after(group) is not none)
+        if not allowed.is_empty() { riders = allowed[Int(pick) % allowed.size] }
+      }
+      :group(picks) => for pick in picks {
+        riders.push_unique(now.spots[Int(pick) % now.spots.size].piece)
+      }
+      :undo => { line = "undo" }
+      :restart => {
+        line = "restart"
+        new_day = day
+      }
+      :next => {
+        line = "next"
+        new_day = Day.all.get(Int(day) + 1)
+      }
+      :play(chosen) => {
+        line = chosen.title
+        new_day = chosen
+      }
+      :idle(idle) => line = idle.line
+    }
+
+    if not riders.is_empty() and game.send(now, riders) is some(next) {
+      past.push((now, riders))
+      now = next
+    }
+
+    answer = flowed(game.respond(line))
+    if step is :undo and past.pop() is some((before, undone)) {
+      expect answer.starts_with(
+        "Took back the crossing of {wording.names(undone.sorted_by(piece => Int(piece)))}."
+      )
+      now = before
+    }
+
+    if new_day is some(begun) {
+      day = begun
+      now = Model(begun)
+      past.clear()
+    }
+
+    expect game.day == day and model.is_same(game.route.now(), now) and not game.has_quit
+    expect answer.ends_with(expected_prompt(day, now, past.size))
   }
 }
