@@ -1,5 +1,6 @@
 import ./cast { Piece }
 import ./load { Load }
+import ./model
 import ./week { Day }
 
 test "the picture shows the banks, the raft, its wake and the landings" {
@@ -55,4 +56,36 @@ test "each traveler is drawn once, on their own bank and block" (day: Day, picks
 
   expect drawn.size == party.size
   expect route.now().travelers.all(traveler => drawn.has((traveler.piece, traveler.place)))
+}
+
+test "the raft and the landings are drawn where the model has them, in every position" {
+  set_time_limit(120s)
+  for position in model.positions(each(Day.all)) {
+    now = position.model
+    commuters = now.spots.filter(spot => spot.piece.is_commuter())
+    var block = 0, rafts = 0
+    for line in draw(position.route)[1..] {
+      [_, river, right] = line.split('|').list() else panic("a row has two shores")
+      number = right.words().first()?.to_int() else continue
+      expect number == block
+
+      if river.contains("[##]") {
+        expect block == now.block
+        expect if now.is_across { river.ends_with("[##]") } else { river.starts_with("[##]") }
+        rafts += 1
+      }
+
+      // After the block's number, each commuter has a column three characters wide.
+      marks = right.pad_end(4 + 3 * commuters.size)[4..]
+      for index, spot in commuters {
+        mark = marks[3 * index..3 * index + 3]
+        expect (mark == "[{spot.piece.label[..1]}]") == (block == spot.landing)
+        expect (mark == " ^ ") == (spot.landing < block <= spot.last_block)
+      }
+
+      block += 1
+    }
+
+    expect rafts == 1 and commuters.all(spot => spot.last_block < block)
+  }
 }
