@@ -44,6 +44,12 @@ test "the two routes are listed side by side" {
     """
 }
 
+test "a route that's longer than the best is listed in full" {
+  lines = side_by_side(played(:monday, "a; a; a; a; a; a; a"))
+  expect lines[5..].map(line => line.words().list().join(" "))
+    == ["5 > Ada Omar 8 Ada 5", "6 < Ada 6", "7 > Ada 7"]
+}
+
 expect hint(played(:tuesday, "p d; p"))
   == "Send Omar and Priya. From here you can finish at block 10, in 5 crossings in all."
 

@@ -89,3 +89,25 @@ test "the raft and the landings are drawn where the model has them, in every pos
     expect rafts == 1 and commuters.all(spot => spot.last_block < block)
   }
 }
+
+test "each crossing's wake runs from shore to shore, through the blocks that it drifted" {
+  set_time_limit(120s)
+  for position in model.positions(each(Day.all)) {
+    route = position.route
+    var from = 0
+    for index, crossing in route.crossings {
+      arrow = if index % 2 == 0 { ">" } else { "<" }
+      var arrows = 0
+      for block in from + 1..=crossing.after.raft.block {
+        row = wake(route, block) else panic("block {block} has no wake")
+        expect row.contains(arrow) and row.replace(arrow, "").is_blank()
+        arrows += row.count(arrow)
+      }
+
+      expect arrows == river_width / 2
+      from = crossing.after.raft.block
+    }
+
+    expect wake(route, 0) is none and wake(route, from + 1) is none
+  }
+}
