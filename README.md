@@ -32,16 +32,32 @@ Type who rides, by name or by first letter. Here's Monday, after `ada priya` and
 The other commands are `undo`, `restart`, `map`, `who`, `hint`, `best`, `next`, a day's name, `help` and `quit`.
 
 ## What's proved
-These hold for any party, raft and landings.
+These hold for any party from the cast, any raft and any landings.
+- A commute starts with all who are on the tickets and nobody else, beside the raft and bound for their ticket's landing. It can't start just when someone is listed twice, a landing is upstream of the start, or a pair has come without its minder.
 - Everyone and everything is in exactly one place. A crossing takes its riders to the other bank, and nobody else changes banks.
+- A load's weight and spaces are those of its riders added up, with each counted once.
 - The raft never leaves over its capacity, or without a paddler.
 - The drift depends only on the load and its paddler. It's at least a block, and with the same paddler a heavier load never drifts less.
 - No pair is ever left without its minder, on a bank or on the raft.
 - Nobody lands farther below their landing than they can walk, and nothing is loaded unless a rider can walk to it.
-- A crossing is refused exactly when it breaks one of the rules above. A refusal has at least one reason, each reason is true of those it names, and nothing moves.
+- Every commuter on the home bank keeps level with the raft. A thing there follows just when one of them can walk to it, and nothing else that stays ashore moves.
+- A crossing is refused exactly when it breaks one of the rules above, and then nothing moves. The refusal has every reason from the first stage that fails, and no others. Each is true of those it names, and of the bank, block or capacity that it gives.
+- A route holds the loads that it was given, and each of its crossings follows by the rules from the one before. That goes for the solver's routes too.
 - Undoing a crossing puts everything back.
 
+The proofs run from a load to the next position or a list of reasons, and stop short of what's typed and printed. They take the tables in src/cast.stet as given, along with who counts as a commuter or a paddler. They cover the calls that return, so they don't rule out a panic.
+
 ## What's only tested
-- The cast's numbers, adding up a load's weight and spaces, setting out the party, and following the raft down the home bank. In every position that the five days can reach, every group on the raft's bank is tried against a separate, plain model of the rules.
-- That each day can be finished, and that the program's best can't be beaten. The solver is compared with an exhaustive search of that model.
-- Reading commands, the picture, the hints and all of the wording, including that a refusal prints each name in its reasons.
+Most of these tests use a separate, plain model of the rules, in src/model.tests. It has its own copy of the cast's numbers, and lists every position that the five days can reach.
+- The cast's numbers and clashes. In every position, every group on the raft's bank has to cross as it does in the model, or be refused for the same reasons, each given once.
+- That each day can be finished, and that the program's best can't be beaten. From every position, the solver is compared with an exhaustive search of the model.
+- Hints and verdicts. The hint is checked in every position that can still be finished, and the verdict in every finished one. The count of undos is checked on each day, for a sample of routes that covers a range of lengths and counts.
+- What the player reads. In every position, each allowed crossing is typed into the game, and so is each refused group that has a reason which the day hasn't yet shown. The reasons printed, the prompt and "Stuck!" are compared with the model. The sentences themselves are checked by examples, and for naming all who are at fault.
+- That commands act on the right route. Generated sittings mix crossings, undo, restart and changes of day.
+- The picture. The raft, its wake and the landings are checked in every position, and the travelers on generated routes.
+- Reading commands, the briefing and the listing of the best route, by examples.
+
+## What's checked as it runs
+Each of these would stop the program with a panic, and not give a wrong answer.
+- That the day's party can start, and can finish.
+- That the player's finish doesn't beat the one that the verdict calls best.
