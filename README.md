@@ -54,7 +54,7 @@ Most of these tests use a separate, plain model of the rules, in src/model.tests
 - Hints and verdicts. The hint is checked in every position that can still be finished, and the verdict in every finished one. The count of undos is checked on each day, for a sample of routes that covers a range of lengths and counts.
 - What the player reads. In every position, each allowed crossing is typed into the game, and so is each refused group that has a reason which the day hasn't yet shown. The reasons printed, the prompt and "Stuck!" are compared with the model. The sentences themselves are checked by examples, and for naming all who are at fault.
 - That commands act on the right route. Generated sittings mix crossings, undo, restart and changes of day.
-- The picture. The raft, its wake and the landings are checked in every position, and the travelers on generated routes.
+- The picture. The travelers, the raft, its wake and the landings are checked in every position.
 - Reading commands, the briefing and the listing of the best route, by examples.
 
 ## What's checked as it runs

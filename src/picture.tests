@@ -23,18 +23,7 @@ test "the picture shows the banks, the raft, its wake and the landings" {
     """
 }
 
-test "each traveler is drawn once, on their own bank and block" (day: Day, picks: List<[u8; 2]>) {
-  var route = Route(day.start())
-  party = route.start.travelers.map(traveler => traveler.piece)
-  for pick in picks {
-    route.cross(Load([
-      party[Int(pick[0]) % party.size],
-      party[Int(pick[1]) % party.size],
-    ])) catch _ {
-      continue
-    }
-  }
-
+fn expect_each_traveler_drawn_once(route: Route) {
   lines = draw(route)
   expect lines.all(line => line.size < 80)
   expect lines.count(line => line.contains("[##]")) == 1
@@ -54,8 +43,29 @@ test "each traveler is drawn once, on their own bank and block" (day: Day, picks
     }
   }
 
-  expect drawn.size == party.size
+  expect drawn.size == route.now().travelers.size
   expect route.now().travelers.all(traveler => drawn.has((traveler.piece, traveler.place)))
+}
+
+test "each traveler is drawn once, on their own bank and block" (day: Day, picks: List<[u8; 2]>) {
+  var route = Route(day.start())
+  party = route.start.travelers.map(traveler => traveler.piece)
+  for pick in picks {
+    route.cross(Load([
+      party[Int(pick[0]) % party.size],
+      party[Int(pick[1]) % party.size],
+    ])) catch _ {
+      continue
+    }
+  }
+
+  expect_each_traveler_drawn_once(route)
+}
+
+// Unlike the pairs above, a full raft can land a crowd that takes two lines on the office bank.
+test "each traveler is drawn once, in every position of the week" {
+  set_time_limit(120s)
+  for position in model.positions(each(Day.all)) { expect_each_traveler_drawn_once(position.route) }
 }
 
 test "the raft and the landings are drawn where the model has them, in every position" {
