@@ -33,15 +33,18 @@ The other commands are `undo`, `restart`, `map`, `who`, `hint`, `best`, `next`, 
 
 ## What's proved
 These hold for any party from the cast, any raft and any landings.
-- A commute starts with all who are on the tickets and nobody else, beside the raft and bound for their ticket's landing. It can't start just when someone is listed twice, a landing is upstream of the start, or a pair has come without its minder.
-- Everyone and everything is in exactly one place. A crossing takes its riders to the other bank, and nobody else changes banks.
+- A commute starts with all who are on the tickets and nobody else, beside the raft and bound for their ticket's landing. It always starts, unless someone is listed twice, a landing is upstream of the start, or a pair has come without its minder.
+- Everyone and everything is in exactly one place. A crossing takes its riders from the raft's bank to the other, and nobody else changes banks.
 - A load's weight and spaces are those of its riders added up, with each counted once.
 - The raft never leaves over its capacity, or without a paddler.
 - The drift depends only on the load and its paddler. It's at least a block, and with the same paddler a heavier load never drifts less.
 - No pair is ever left without its minder, on a bank or on the raft.
-- Nobody lands farther below their landing than they can walk, and nothing is loaded unless a rider can walk to it.
+- Nobody lands farther below their landing than they can walk, and the raft never drifts past that block while they wait on the home bank. A thing goes by its owner's walk.
+- Nothing is loaded unless a rider can walk to it.
 - Every commuter on the home bank keeps level with the raft. A thing there follows just when one of them can walk to it, and nothing else that stays ashore moves.
-- A crossing is refused exactly when it breaks one of the rules above, and then nothing moves. The refusal has every reason from the first stage that fails, and no others. Each is true of those it names, and of the bank, block or capacity that it gives.
+- A crossing is refused exactly when it breaks one of the rules above, and then nothing moves.
+- A crossing is judged in three stages: who's on the raft's bank, the load itself, and where it would leave everyone. A refusal has every reason from the first stage that fails, and no others. Each is true of those it names, and of the bank, block or capacity that it gives.
+- A commute is finished exactly when everyone and everything is on the office bank. That doesn't mean that anyone can walk back to a thing that landed far upstream.
 - A route holds the loads that it was given, and each of its crossings follows by the rules from the one before. That goes for the solver's routes too.
 - Undoing a crossing puts everything back.
 
@@ -50,6 +53,7 @@ The proofs run from a load to the next position or a list of reasons, and stop s
 ## What's only tested
 Most of these tests use a separate, plain model of the rules, in src/model.tests. It has its own copy of the cast's numbers, and lists every position that the five days can reach.
 - The cast's numbers and clashes. In every position, every group on the raft's bank has to cross as it does in the model, or be refused for the same reasons, each given once.
+- That each thing is on its owner's ticket, and that no crossing is made after the finish.
 - That each day can be finished, and that the program's best can't be beaten. From every position, the solver is compared with an exhaustive search of the model.
 - Hints and verdicts. The hint is checked in every position that can still be finished, and the verdict in every finished one. The count of undos is checked on each day, for a sample of routes that covers a range of lengths and counts.
 - What the player reads. In every position, each allowed crossing is typed into the game, and so is each refused group that has a reason which the day hasn't yet shown. The reasons printed, the prompt and "Stuck!" are compared with the model. The sentences themselves are checked by examples, and for naming all who are at fault.

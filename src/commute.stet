@@ -116,7 +116,8 @@ fn gathered(tickets: [Ticket], place: Place) -> List<Traveler> {
 }
 
 pub fn Commute.is_finished(self) -> Bool {
-  // A commute ends only when everyone and everything can get to their landing.
+  // A commute ends just when all are across, and none is too far below their landing. Nobody has to
+  // be able to collect a thing that's upstream.
   claim result == every traveler in @travelers {
     traveler.place.bank is :office
       and traveler.place.block - traveler.landing <= traveler.piece.walk()
