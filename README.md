@@ -31,6 +31,8 @@ Type who rides, by name or by first letter. Here's Monday, after `ada priya` and
 
 The other commands are `undo`, `restart`, `map`, `who`, `hint`, `best`, `next`, a day's name, `help` and `quit`.
 
+Each day keeps its commute until you quit, so you can leave a day and come back to it. Nothing is saved between runs.
+
 ## What's proved
 These hold for any party from the cast, any raft and any landings.
 - A commute starts with all who are on the tickets and nobody else, beside the raft and bound for their ticket's landing. It always starts, unless someone is listed twice, a landing is upstream of the start, or a pair has come without its minder.

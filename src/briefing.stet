@@ -22,13 +22,14 @@ const rules: List<Text> = [
   "Some pairs can't share the raft or a bank, however far apart, without their minder.",
   "Commuters on the home bank follow the raft down, and carry what they can reach. Other things stay where they were left, and can only be loaded if a rider can walk back to them.",
   "The best commute has the fewest crossings, and then the least drift.",
+  "Each day keeps its commute until you quit, so you can leave and come back.",
 ]
 
 const commands: List<List<Text>> = [
   ["undo, restart", "take back one crossing, or all of them"],
   ["map, who", "show the river, or today's party"],
   ["hint, best", "suggest one crossing, or give away the best commute"],
-  ["next, monday ... friday", "start the next day, or any day"],
+  ["next, monday ... friday", "go to the next day, or any day"],
   ["help, quit", "show this, or leave"],
 ]
 

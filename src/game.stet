@@ -12,7 +12,12 @@ import ./solver
 import ./week { Day }
 import ./wording
 
-pub type Game { day: Day, route: Route, pub readonly has_quit: Bool = false }
+pub type Game {
+  day: Day,
+  route: Route,
+  kept: Map<Day, Route> = Map(),  // These are the routes of the other days that have been visited.
+  pub readonly has_quit: Bool = false,
+}
 
 pub fn Game.new(day: Day) -> Game { Game { day, route: Route(day.start()) } }
 
@@ -34,11 +39,11 @@ pub fn Game.respond(edit self, line: Str) -> List<Text> {
     :best => coach.side_by_side(@route) + gap() + @prompt()
     :help => briefing.help() + gap() + @prompt()
     :next => if @day.next() is some(day) {
-      @begin(day)
+      @go_to(day)
     } else {
-      wrapped("Friday is the last day. Type a day's name to play it again.") + @prompt()
+      wrapped("Friday is the last day. Type a day's name to go to that day.") + @prompt()
     }
-    :play(day) => @begin(day)
+    :play(day) => @go_to(day)
     :quit => {
       @has_quit = true
       []
@@ -57,8 +62,10 @@ fn Game.party(self) -> List<Piece> {
   Load(@route.start.travelers.map(traveler => traveler.piece)).list()
 }
 
-fn Game.begin(edit self, day: Day) -> List<Text> {
-  self = Game(day)
+fn Game.go_to(edit self, day: Day) -> List<Text> {
+  @kept[@day] = @route
+  @day = day
+  @route = @kept.swap_remove(day) else Route(day.start())
   briefing.today(day) + @scene()
 }
 

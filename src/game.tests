@@ -81,10 +81,44 @@ test "following the hints makes a perfect commute" {
 }
 
 test "the player can move on a day, or jump to one" {
-  expect play(:monday, "a p; next") == play(:friday, "tuesday")
+  expect play(:monday, "a p; next") == play(:monday, "a p; tuesday")
+  expect play(:monday, "next") == play(:friday, "tuesday")
   expect play(:monday, "a p; next; map") == play(:tuesday, "map")
-  expect play(:friday, "next").starts_with("Friday is the last day.")
+  expect play(:friday, "a p z s; next") == """
+    Friday is the last day. Type a day's name to go to that day.
+    Crossing 2, from block 3 on the office bank, with 4 spaces. Who rides?
+    """
 }
+
+test "a day comes back as it was left, whether under way, stuck or finished" {
+  (day, crossings, ending) = each<(Day, Str, Str)>(
+    (:monday, "a p; a", "Crossing 3, from block 3 on the home bank, with 2 spaces. Who rides?"),
+    (
+      :monday,
+      "omar; omar; omar",
+      "Stuck! No crossing can be made from here. Type undo or restart.",
+    ),
+    (:tuesday, "p d; p; o p; o; o l", "restart to try again, or next for Wednesday."),
+  )
+  away = each("", "n", "friday; next", "thursday; a p z; hint; best; undo; undo; a; restart")
+  map = play(day, "{crossings}; map")
+  expect map.ends_with(ending)
+
+  var game = Game(day)
+  expect game.play("{crossings}; {away}; {day.title}") == "{briefing.today(day).join("\n")}\n{map}"
+  expect game.play("hint") == play(day, "{crossings}; hint")
+  expect game.play("best") == play(day, "{crossings}; best")
+  expect game.play("undo") == play(day, "{crossings}; undo")
+}
+
+test "undo and restart leave the other days alone" {
+  expect play(:monday, "a p; next; undo").starts_with("There's no crossing to undo.")
+  expect play(:monday, "a p; tuesday; p d; restart; monday; monday") == play(:monday, "a p; monday")
+  expect play(:tuesday, "p d; monday; a p; restart; next") == play(:tuesday, "p d; tuesday")
+  expect play(:monday, "a p; next; monday; restart; next; monday") == play(:monday, "monday")
+}
+
+expect play(:monday, "help").contains("Each day keeps its commute")
 
 // Joins lines as the player reads them, whichever way they were wrapped.
 fn flowed(lines: [Text]) -> Text { lines.join(" ").words().list().join(" ") }
@@ -179,11 +213,19 @@ table Idle | line: Str {
 
 type Steps = List<Step> where it.size <= 40
 
-test "a sitting agrees with a plain stack of positions" (first_day: Day, steps: Steps) {
+// One day's position, and each earlier one with the riders who left it.
+data Stack { now: Model, past: List<(Model, List<Piece>)> = [] }
+
+test "a sitting agrees with a plain stack of positions for each day" (
+  first_day: Day,
+  steps: Steps,
+) {
   set_time_limit(120s)
-  var game = Game(first_day), day = first_day, now = Model(first_day)
-  var past = List<(Model, List<Piece>)>()
+  var game = Game(first_day), day = first_day
+  var stacks = Day.all.map(weekday => Stack { now: Model(weekday) })
   for step in steps {
+    edit stack = stacks[Int(day)]
+    now = stack.now
     var riders = List<Piece>(), line: Text = "map", new_day: Day? = none
     match step {
       :allowed(pick) => {
@@ -196,7 +238,7 @@ test "a sitting agrees with a plain stack of positions" (first_day: Day, steps: 
       :undo => { line = "undo" }
       :restart => {
         line = "restart"
-        new_day = day
+        stack = Stack { now: Model(day) }
       }
       :next => {
         line = "next"
@@ -210,25 +252,25 @@ test "a sitting agrees with a plain stack of positions" (first_day: Day, steps: 
     }
 
     if not riders.is_empty() and game.send(now, riders) is some(next) {
-      past.push((now, riders))
-      now = next
+      stack.past.push((now, riders))
+      stack.now = next
     }
 
     answer = flowed(game.respond(line))
-    if step is :undo and past.pop() is some((before, undone)) {
+    if step is :undo and stack.past.pop() is some((before, undone)) {
       expect answer.starts_with(
         "Took back the crossing of {wording.names(undone.sorted_by(piece => Int(piece)))}."
       )
-      now = before
+      stack.now = before
     }
 
-    if new_day is some(begun) {
-      day = begun
-      now = Model(begun)
-      past.clear()
+    if new_day is some(chosen) {
+      day = chosen
+      expect answer == flowed(briefing.today(day) + game.respond("map"))
     }
 
-    expect game.day == day and model.is_same(game.route.now(), now) and not game.has_quit
-    expect answer.ends_with(expected_prompt(day, now, past.size))
+    today = stacks[Int(day)]
+    expect game.day == day and model.is_same(game.route.now(), today.now) and not game.has_quit
+    expect answer.ends_with(expected_prompt(day, today.now, today.past.size))
   }
 }
