@@ -63,10 +63,17 @@ fn Game.party(self) -> List<Piece> {
 }
 
 fn Game.go_to(edit self, day: Day) -> List<Text> {
+  is_under_way = not @route.crossings.is_empty() and not @route.now().is_finished()
+  reminder = if day != @day and is_under_way {
+    wrapped("{@day.title}'s commute is kept. Type {@day.name} to go back to it.") + gap()
+  } else {
+    []
+  }
+
   @kept[@day] = @route
   @day = day
   @route = @kept.swap_remove(day) else Route(day.start())
-  briefing.today(day) + @scene()
+  reminder + briefing.today(day) + @scene()
 }
 
 fn Game.cross(edit self, load: Load) -> List<Text> {

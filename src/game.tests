@@ -111,6 +111,23 @@ test "a day comes back as it was left, whether under way, stuck or finished" {
   expect game.play("undo") == play(day, "{crossings}; undo")
 }
 
+test "leaving an unfinished commute says that it's kept" {
+  monday = "Monday's commute is kept. Type monday to go back to it.\n\n"
+  expect play(:monday, "a p; a; n") == monday + play(:monday, "n")
+  expect play(:monday, "omar; omar; omar; friday") == monday + play(:monday, "friday")
+  expect play(:monday, "a p; n; monday; n") == monday + play(:monday, "n")
+  expect play(:wednesday, "a z g; monday")
+    .starts_with("Wednesday's commute is kept. Type wednesday to go back to it.\n\nMONDAY.")
+}
+
+test "there's no reminder without a crossing, after the finish, or on staying put" {
+  expect play(:monday, "a p; undo; next").starts_with("TUESDAY.")
+  expect play(:monday, "a p; restart; next").starts_with("TUESDAY.")
+  expect play(:monday, "a p; next; monday").starts_with("MONDAY.")
+  expect play(:tuesday, "p d; p; o p; o; o l; next").starts_with("WEDNESDAY.")
+  expect play(:monday, "a p; monday").starts_with("MONDAY.")
+}
+
 test "undo and restart leave the other days alone" {
   expect play(:monday, "a p; next; undo").starts_with("There's no crossing to undo.")
   expect play(:monday, "a p; tuesday; p d; restart; monday; monday") == play(:monday, "a p; monday")
@@ -265,8 +282,15 @@ test "a sitting agrees with a plain stack of positions for each day" (
     }
 
     if new_day is some(chosen) {
+      var reminder = List<Text>()
+      if chosen != day and stack.past.size >= 1 and not stack.now.is_finished() {
+        reminder.push(
+          "{day.title}'s commute is kept. Type {day.title.lower_ascii()} to go back to it."
+        )
+      }
+
       day = chosen
-      expect answer == flowed(briefing.today(day) + game.respond("map"))
+      expect answer == flowed(reminder + briefing.today(day) + game.respond("map"))
     }
 
     today = stacks[Int(day)]
