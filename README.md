@@ -23,6 +23,7 @@ Type who rides, by name or by first letter. Here's Monday, after `ada priya` and
                          |~          ~      | 10     ^
 
 - The riders have to be on the raft's bank and fit on it, and one has to paddle. The strongest does.
+- "Briefcase" names the day's briefcase. On a day with two, type `case` or `satchel`.
 - The drift, in blocks, is the load's weight divided by the paddler's kg a block, rounded up.
 - `[A]` is Ada's landing, and `^` marks the blocks that she can walk back from. She and her things have to be ashore on the office bank by the last of them. Going downstream on foot is free.
 - Some pairs can't share the raft or a bank without their minder, such as the dog and the lunch without Omar.

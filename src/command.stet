@@ -17,6 +17,7 @@ pub type Command =
   | quit
   | blank
   | unknown(word: Text)
+  | unclear  // A word could mean two riders. The only such word is "briefcase".
 
 // No short form here may be the start of a piece's name.
 table keyword(word: Str) -> Command? {
@@ -42,6 +43,7 @@ pub fn parse(line: Str, party: [Piece]) -> Command {
 
   var riders = List<Piece>()
   for word in words {
+    if party.count(piece => is_called(piece, word)) > 1 { return :unclear }
     riders.push(party.first_where(piece => is_called(piece, word)) else return :unknown(word))
   }
 
@@ -49,5 +51,7 @@ pub fn parse(line: Str, party: [Piece]) -> Command {
 }
 
 fn is_called(piece: Piece, word: Str) -> Bool {
-  piece.name.starts_with(word) or (piece is :bike and word == "bicycle")
+  piece.name.starts_with(word)
+    or (piece is :bike and word == "bicycle")
+    or (piece is :case | :satchel and word == "briefcase")
 }

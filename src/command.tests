@@ -28,3 +28,27 @@ test "every start of a name means that piece, and no other" {
     expect parse(piece.label[..size], Piece.all) == :cross(Load([piece]))
   }
 }
+
+test "briefcase names the party's briefcase, if there's just one" {
+  line = each("ada briefcase", "Ada and the BRIEFCASE", "briefcase, Briefcase, a")
+  expect parse(line, [:ada, :case, :bike]) == :cross(Load([:ada, :case]))
+  expect parse(line, [:ada, :zeke, :satchel]) == :cross(Load([:ada, :satchel]))
+  expect parse(line, [:ada, :case, :satchel]) == :unclear
+  expect parse(line, [:ada, :bike]) == :unknown("briefcase")
+}
+
+test "briefcase has to be typed in full" {
+  party = each<List<Piece>>([:case, :bike], [:case, :satchel, :bike])
+  expect parse("b", party) == :cross(Load([:bike]))
+  expect parse("briefcases", party) == :unknown("briefcases")
+  for size in 2.."briefcase".size {
+    word = "briefcase"[..size]
+    expect parse(word, party) == :unknown(word)
+  }
+}
+
+test "the first word that's unknown or unclear decides" {
+  expect parse("ada briefcase zzz", Piece.all) == :unclear
+  expect parse("ada zzz briefcase", Piece.all) == :unknown("zzz")
+  expect parse("case satchel briefcase", Piece.all) == :unclear
+}

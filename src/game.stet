@@ -55,6 +55,10 @@ pub fn Game.respond(edit self, line: Str) -> List<Text> {
         "No rider is called \"{printf.replace_control_chars(word)}\". Today there's {labels}. For the commands, type help."
       ) + @prompt()
     }
+    :unclear => {
+      wrapped("There are two briefcases today. Type case for Ada's or satchel for Zeke's.")
+        + @prompt()
+    }
   }
 }
 

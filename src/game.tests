@@ -45,6 +45,29 @@ expect play(:monday, "a p; a; a c; a; a o; a").starts_with("Everyone is across a
 expect play(:monday, "ada dog")
   .starts_with("No rider is called \"dog\". Today there's Ada, Omar, Priya and case.")
 
+test "briefcase is Ada's case on Monday, and unknown on Tuesday" {
+  expect play(:monday, "a brief").starts_with("No rider is called \"brief\".")
+  expect play(:monday, "a brief; Ada and the BRIEFCASE") == play(:monday, "ada case")
+  expect play(:tuesday, "omar briefcase")
+    .starts_with("No rider is called \"briefcase\". Today there's Omar, Priya, lunch and dog.")
+}
+
+test "with two briefcases, the word moves nothing, whichever banks they're on" {
+  (day, crossings) = each<(Day, Str)>(
+    (:thursday, ""),
+    (:thursday, "ada case"),
+    (:thursday, "a p z; a; o b; p; a s; a; a p c"),
+    (:friday, "a p z s; p"),
+  )
+  var game = Game(day)
+  prompt = game.play("{crossings};")
+  before = game.route
+  expect game.play(each("ada briefcase", "briefcase zzz"))
+    == "There are two briefcases today. Type case for Ada's or satchel for Zeke's.\n{prompt}"
+  expect game.play("zzz briefcase").starts_with("No rider is called \"zzz\".")
+  expect game.route == before
+}
+
 expect not play(:monday, "\u{1b}[2j").contains("\u{1b}")
 
 test "any line gets an answer, unless it quits" (line: Text) {
