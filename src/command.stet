@@ -35,8 +35,14 @@ table keyword(word: Str) -> Command? {
 
 // A line is a keyword, a day, or the names of some of the party, each of which may be cut short.
 pub fn parse(line: Str, party: [Piece]) -> Command {
-  lower = line.lower_ascii().replace(",", " ")
-  words = lower.words().filter(word => word != "and" and word != "the")
+  // A word that could mean two riders never makes a crossing.
+  claim if result is :cross(_) {
+    every word in words_of(line), first in party, second in party {
+      if is_called(first, word) and is_called(second, word) { first == second }
+    }
+  }
+
+  words = words_of(line)
   if words.is_empty() { return :blank }
   if words is [word] and keyword(word) is some(command) { return command }
   if words is [word] and Day.from_name(word) is some(day) { return :play(day) }
@@ -48,6 +54,11 @@ pub fn parse(line: Str, party: [Piece]) -> Command {
   }
 
   :cross(Load(riders))
+}
+
+fn words_of(line: Str) -> List<Text> {
+  lower = line.lower_ascii().replace(",", " ")
+  lower.words().filter(word => word != "and" and word != "the").map(word => copy word)
 }
 
 fn is_called(piece: Piece, word: Str) -> Bool {

@@ -25,7 +25,29 @@ pub fn Game.opening(self) -> List<Text> {
   briefing.welcome() + gap() + briefing.today(@day) + @scene()
 }
 
+// Returns a day's route. A day that hasn't been visited is at its start.
+spec fn Game.route_on(self, day: Day) -> Route {
+  if day == @day { @route } else { @kept.get(day) else Route(day.start()) }
+}
+
 pub fn Game.respond(edit self, line: Str) -> List<Text> {
+  spec typed = command.parse(line, old @party())
+
+  // Nothing that's typed on one day changes another's commute.
+  claim every day: Day {
+    if day != old @day { identical(@route_on(day), (old self).route_on(day)) }
+  }
+
+  // Only a crossing, undo or restart changes the commute of the day that it's typed on.
+  claim if typed is not :cross(_) | :undo | :restart { identical(@route_on(old @day), old @route) }
+
+  // Only next or a day's name changes the day.
+  claim @day == match typed {
+    :play(day) => day
+    :next => (old @day).next() else old @day
+    else => old @day
+  }
+
   match command.parse(line, @party()) {
     :cross(load) => @cross(load)
     :undo => @undo()
@@ -67,6 +89,9 @@ fn Game.party(self) -> List<Piece> {
 }
 
 fn Game.go_to(edit self, day: Day) -> List<Text> {
+  claim @day == day
+  claim every weekday: Day { identical(@route_on(weekday), (old self).route_on(weekday)) }
+
   is_under_way = not @route.crossings.is_empty() and not @route.now().is_finished()
   reminder = if day != @day and is_under_way {
     wrapped("{@day.title}'s commute is kept. Type {@day.name} to go back to it.") + gap()
