@@ -37,12 +37,13 @@ table keyword(word: Str) -> Command? {
 pub fn parse(line: Str, party: [Piece]) -> Command {
   // A word that could mean two riders never makes a crossing.
   claim if result is :cross(_) {
-    every word in words_of(line), first in party, second in party {
+    every word in words_of(tidied(line)), first in party, second in party {
       if is_called(first, word) and is_called(second, word) { first == second }
     }
   }
 
-  words = words_of(line)
+  tidy = tidied(line)
+  words = words_of(tidy)
   if words.is_empty() { return :blank }
   if words is [word] and keyword(word) is some(command) { return command }
   if words is [word] and Day.from_name(word) is some(day) { return :play(day) }
@@ -56,10 +57,9 @@ pub fn parse(line: Str, party: [Piece]) -> Command {
   :cross(Load(riders))
 }
 
-fn words_of(line: Str) -> List<Text> {
-  lower = line.lower_ascii().replace(",", " ")
-  lower.words().filter(word => word != "and" and word != "the").map(word => copy word)
-}
+fn tidied(line: Str) -> Text { line.lower_ascii().replace(",", " ") }
+
+fn words_of(tidy: Str) -> List<Str> { tidy.words().filter(word => word != "and" and word != "the") }
 
 fn is_called(piece: Piece, word: Str) -> Bool {
   piece.name.starts_with(word)
