@@ -21,3 +21,22 @@ grep -q 'with 1 block less drift' out
 { printf '\377\376\n'; yes ada | head -n 250000 | tr '\n' ' '; echo; } | "$PROGRAM" > out
 grep -q "No rider is called" out
 grep -q 'Ada paddles across alone' out
+
+# An unclear word at the end of such a line still keeps the raft where it is.
+{ yes ada | head -n 250000 | tr '\n' ' '; echo briefcase; } | "$PROGRAM" --day friday > out
+grep -q 'There are two briefcases today' out
+test "$(grep -c '^Crossing 2' out)" = 0
+
+# All five days can be under way at once, and each is finished from where it was left.
+tr ';' '\n' > moves <<'END'
+a p; next; p d; next; a z g; next; a p z; next; a p z s; monday
+a; a briefcase; a; a o; next
+p; o p; o; o l; next
+a; a b; a; a o d; next
+a; o b; p; a s; a; a p c; next
+p; o l b; a; a p c g; p; p d
+END
+"$PROGRAM" < moves > out
+test "$(grep -c 'commute is kept' out)" = 5
+test "$(grep -c 'A perfect commute' out)" = 5
+test "$(grep -c '.\{80\}' out)" = 0
