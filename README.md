@@ -51,7 +51,13 @@ These hold for any party from the cast, any raft and any landings.
 - A route holds the loads that it was given, and each of its crossings follows by the rules from the one before. That goes for the solver's routes too.
 - Undoing a crossing puts everything back.
 
-The proofs run from a load to the next position or a list of reasons, and stop short of what's typed and printed. They take the tables in src/cast.stet as given, along with who counts as a commuter or a paddler. They cover the calls that return, so they don't rule out a panic.
+These hold for any line that's typed.
+- Nothing that's typed on one day changes another day's commute.
+- Only a line that's read as a crossing, `undo` or `restart` changes the commute of the day that you're on. So going to another day and back changes nothing.
+- Only a line that's read as `next` or a day's name changes the day, and it goes to the day that was asked for. `next` on Friday stays there.
+- A line with a word that could mean two of the party is never read as a crossing, so it moves nothing. Splitting a line into words, and which riders a word can mean, are only tested.
+
+The proofs of the rules run from a load to the next position or a list of reasons, and no proof covers what's printed. They take the tables in src/cast.stet as given, along with who counts as a commuter or a paddler. They cover the calls that return, so they don't rule out a panic.
 
 ## What's only tested
 Most of these tests use a separate, plain model of the rules, in src/model.tests. It has its own copy of the cast's numbers, and lists every position that the five days can reach.
@@ -60,9 +66,9 @@ Most of these tests use a separate, plain model of the rules, in src/model.tests
 - That each day can be finished, and that the program's best can't be beaten. From every position, the solver is compared with an exhaustive search of the model.
 - Hints and verdicts. The hint is checked in every position that can still be finished, and the verdict in every finished one. The count of undos is checked on each day, for a sample of routes that covers a range of lengths and counts.
 - What the player reads. In every position, each allowed crossing is typed into the game, and so is each refused group that has a reason which the day hasn't yet shown. The reasons printed, the prompt and "Stuck!" are compared with the model. The sentences themselves are checked by examples, and for naming all who are at fault.
-- That commands act on the right route. Generated sittings mix crossings, undo, restart and changes of day.
+- That commands do the right thing to the day's route. Generated sittings mix crossings, undo, restart and changes of day, against a stack of positions for each day. They also check what's printed on going to a day, and when it says that a commute is kept.
 - The picture. The travelers, the raft, its wake and the landings are checked in every position.
-- Reading commands, the briefing and the listing of the best route, by examples.
+- Reading commands and riders' names, including "briefcase", the briefing and the listing of the best route, by examples.
 
 ## What's checked as it runs
 Each of these would stop the program with a panic, and not give a wrong answer.
