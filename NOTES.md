@@ -10,9 +10,12 @@ None.
 4. Those who can't be left together never are, on either bank or on the raft.
 5. Nobody has to walk farther upstream than they can, to reach their landing or to fetch something.
 6. A crossing is refused only if it breaks a rule. The refusal names those who make it impossible, and nothing moves.
-7. Every day can be finished, and I can never beat the commute that the program calls its best.
-8. Going to another day and back changes nothing in any day's commute, and nothing that I do on one day changes another's.
+7. Every weekday and every dealt puzzle can be finished, and I can never beat the commute that the program calls a puzzle's best.
+8. Going to another puzzle and back changes nothing in any puzzle's commute, and nothing that I do in one puzzle changes another's.
 9. A word that could mean two riders never moves the raft.
+10. A well-formed plan is accepted exactly when it can be finished.
+11. No plan or deal, accepted or refused, changes any puzzle's commute.
+12. Every answer comes within two seconds on any plan, even the whole cast with every landing at 15.
 
 ## Other rules that a player would notice
 - A thing has its owner's landing. It has arrived once it's ashore on the office bank in time, however far upstream, and nobody has to collect it.
@@ -28,7 +31,15 @@ None.
 - "Briefcase" has to be typed in full too, and means the briefcase in today's party if there's just one. If there's none, the word is unknown. If there are both, whichever banks they're on and even after the finish, nothing moves, and the game says to type case or satchel.
 - If several words on a line are unknown or unclear, the first of them decides the answer.
 - `u`, `m`, `w`, `h`, `n`, `q` and `?` are short for undo, map, who, hint, next, quit and help.
-- I can go to any day at any time, and am not asked first. Each day keeps its own commute until the program ends, whether it's under way, stuck or finished. Crossings, `undo`, `restart`, `hint` and `best` act only on the day that I'm on.
-- `next` or a day's name prints that day's briefing, and then what `map` would. So does naming the day that I'm on. `next` on Friday goes nowhere, and says that it's the last day.
-- When I leave for another day with a commute that has a crossing and isn't finished, the answer begins by saying that it's kept, and how to go back.
+- I can go to any day at any time, and am not asked first. Each day keeps its own commute until the program ends, whether it's under way, stuck or finished. Crossings, `undo`, `restart`, `hint` and `best` act only on the puzzle that I'm on.
+- `next` or a day's name prints that day's briefing, and then what `map` would. So does naming the day that I'm on. `next` on Friday or Saturday goes nowhere, and says to type deal or a day's name. Once either is finished, its prompt offers `deal`.
+- When I leave for another day with a commute that has a crossing and isn't finished, the answer begins by saying that it's kept, and how to go back. Between two different Saturday puzzles, it gives the plan of the one that I left.
+- Each Saturday puzzle keeps its own commute, apart from any weekday's, even one with the same party. The same spaces, party and landings bring it back, however typed or dealt.
+- `saturday` goes to the puzzle that was last planned or dealt, and before there's one it says so. `plan`, `deal` and `saturday` are typed in full, and `--day` takes only a weekday.
+- A plan's words are read as in a crossing, but from the whole cast, so "briefcase" is always unclear there. A number is plain digits, and may begin with zeros. Commas, "and" and "the" are ignored after `deal` too.
+- A refused plan gets the first of these that applies: it has no commuter, or something is missing, extra, unknown, unclear or out of range; the line's first repeat; its first thing without an owner; it can't be finished.
+- Saturday's briefing ends with its plan, in full lowercase names. That and the table go in the order ada, case, bike, omar, gymbag, dog, priya, lunch, zeke, satchel.
+- `deal` prints the puzzle's number, and then just what typing its plan would. Alone, it takes the number after the last one dealt, and 1 at first or after 300. A plan or a refused deal doesn't change which that is.
+- A number deals the same puzzle on every run. No two are alike, none is a weekday's, and neighboring numbers have different parties, as do 300 and 1.
+- A dealt puzzle has at least three commuters and two things, and at least half of its allowed first crossings leave no way to finish. Its best takes 5 crossings in puzzles 1 to 100, 7 in 101 to 200, and 9 or more in the rest.
 - Nothing is saved between runs. The end of the input quits.
