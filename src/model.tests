@@ -1,11 +1,36 @@
 // A plain version of the game, written from the rules as the player reads them. It has its own
-// copy of the cast's numbers, and takes only each day's tickets and room from the code.
+// copy of the cast's numbers, and takes only each puzzle's tickets and room from the code.
 import ./cast { Clash, Piece }
-import ./commute { Bank, Commute, Obstacle, Place, Traveler }
+import ./commute { Bank, Commute, Obstacle, Place, Ticket, Traveler }
 import ./load { Load }
 import ./route { Route, Score }
 import ./solver
 import ./week { Day }
+
+pub type Spaces = Int where 2 <= it <= 5
+type Block = Int where 1 <= it <= 15
+
+// A party for a generated test, with a landing for each commuter who may be in it.
+pub data Draw { pieces: [Piece; 5], landings: [Block; 4] }
+
+// Lists the tickets in the order of a plan. A thing that was drawn brings its owner.
+pub fn Draw.tickets(self) -> List<Ticket> {
+  households: List<(Piece, List<Piece>)> = [
+    (:ada, [:case, :bike]),
+    (:omar, [:gymbag, :dog]),
+    (:priya, [:lunch]),
+    (:zeke, [:satchel]),
+  ]
+  var tickets = List<Ticket>()
+  for index, (commuter, owned) in households {
+    things = owned.filter(thing => @pieces.has(thing))
+    if @pieces.has(commuter) or not things.is_empty() {
+      tickets.push(Ticket { commuter, landing: @landings[index], things })
+    }
+  }
+
+  tickets
+}
 
 pub data Spot {
   piece: Piece,
@@ -67,16 +92,18 @@ fn Spot.traveler(self) -> Traveler {
   Traveler { piece: @piece, landing: @landing, place }
 }
 
-pub fn Model.new(day: Day) -> Model {
+pub fn Model.new(day: Day) -> Model { Model.of(day.room, day.tickets()) }
+
+pub fn Model.of(room: Int, tickets: [Ticket]) -> Model {
   var spots = List<Spot>()
-  for ticket in day.tickets() {
+  for ticket in tickets {
     last_block = ticket.landing + (legs(ticket.commuter) else panic("a thing has a ticket"))
     for piece in [ticket.commuter] + ticket.things {
       spots.push(Spot { piece, landing: ticket.landing, last_block })
     }
   }
 
-  Model { room: day.room, spots }
+  Model { room, spots }
 }
 
 pub fn Model.is_finished(self) -> Bool { @spots.all(spot => spot.is_across) }
@@ -189,9 +216,12 @@ pub fn Model.best(self, edit known: Map<Model, Score?>) -> Score? {
 pub data Position { route: Route, model: Model, best: Score?, lost_crossings: Int }
 
 // Lists every position that can be reached on a day, each by one of the routes to it.
-pub fn positions(day: Day) -> List<Position> {
+pub fn positions(day: Day) -> List<Position> { positions_of(day.room, day.tickets()) }
+
+pub fn positions_of(room: Int, tickets: [Ticket]) -> List<Position> {
+  start = commute.start(room, tickets) else panic("the party can't start")
   var found = List<Position>(), known = Map<Model, Score?>(), seen = Set<Model>()
-  var waiting: List<(Route, Model, Int)> = [(Route(day.start()), Model(day), 0)]
+  var waiting: List<(Route, Model, Int)> = [(Route(start), Model.of(room, tickets), 0)]
   while waiting.pop() is some((route, model, lost_before)) {
     made = route.crossings.size
     best = model.best(edit known).map(rest => Score { ..rest, crossings: made + rest.crossings })

@@ -1,10 +1,12 @@
-// Finds the best way to finish a commute, by a breadth-first search.
+// Finds the best way to finish a commute, by always going on from the most promising position (A*).
 import ./commute { Commute }
 import ./load { Load }
-import ./route { Route }
+import ./outlook { Outlook }
+import ./route { Route, Score }
 
-// A position that the search has reached, and the loads that led to it.
-type Lead { commute: Commute, loads: List<Load> }
+// A position that the search has reached, the indexes of the loads that led to it, and a score that
+// no finish by way of it can beat.
+type Lead { commute: Commute, picks: List<Int>, at_best: Score }
 
 // Continues the route to the finish with the best score, or returns none if it can't be finished.
 // The search always ends, since every crossing drifts toward the last landing.
@@ -19,28 +21,40 @@ pub fn best_finish(route: Route) -> Route? {
 
 fn best_loads(from: Commute) -> List<Load>? {
   loads = loads_that_fit(from)
-  var seen = Set.of([from])
-  var leads: List<Lead> = [Lead { commute: from, loads: [] }]
+  var outlook = Outlook(from.travelers, loads), seen = Set<Commute>(), leads = Heap<Lead>()
+  leads.push(
+    Lead { commute: from, picks: [], at_best: Score { crossings: 0, drift: 0 } },
+    comes_first,
+  )
 
-  // All of the leads have made the same number of crossings.
-  while not leads.is_empty() {
-    finished = leads.filter(lead => lead.commute.is_finished())
-    if finished.min_by(lead => lead.commute.raft.block) is some(best) { return best.loads }
+  // No lead can do better than its outlook, so the first to be finished is the best.
+  while leads.pop(comes_first) is some(lead) {
+    if lead.commute.is_finished() { return lead.picks.map(pick => loads[pick]) }
+    if not seen.add(lead.commute) { continue }
 
-    var next = List<Lead>()
-    for lead in leads {
-      for load in loads {
-        after = lead.commute.after(load) catch _ { continue }
-        if seen.has(after) { continue }
-        seen.add(after)
-        next.push(Lead { commute: after, loads: lead.loads + [load] })
+    for prospect in outlook.prospects(lead.commute) {
+      after = lead.commute.after(loads[prospect.pick]) catch _ { continue }
+      picks = lead.picks + [prospect.pick]
+      at_best = Score {
+        ..prospect.at_best,
+        crossings: lead.picks.size + prospect.at_best.crossings,
       }
-    }
 
-    leads = next
+      leads.push(Lead { commute: after, picks, at_best }, comes_first)
+    }
   }
 
   none
+}
+
+// Ties go by the order of the loads. That settles which of several best routes the player is shown,
+// and makes the search follow one of them to its end before it starts on another.
+fn comes_first(lead: Lead, other: Lead) -> Bool {
+  if lead.at_best == other.at_best {
+    lead.picks < other.picks
+  } else {
+    lead.at_best < other.at_best
+  }
 }
 
 // Returns whether any crossing at all can be made.
