@@ -23,6 +23,13 @@ pub fn Piece.is_commuter(self) -> Bool { @role is :commuter(_) }
 
 pub fn Piece.can_paddle(self) -> Bool { @stroke > 0 }
 
+// Returns whether a lowercase word that the player typed could mean this piece.
+pub fn Piece.is_called(self, word: Str) -> Bool {
+  @name.starts_with(word)
+    or (self is :bike and word == "bicycle")
+    or (self is :case | :satchel and word == "briefcase")
+}
+
 // Returns the commuter whose landing this piece is bound for. A commuter is their own owner.
 pub fn Piece.owner(self) -> Piece {
   claim result.is_commuter()

@@ -38,7 +38,7 @@ pub fn parse(line: Str, party: [Piece]) -> Command {
   // A word that could mean two riders never makes a crossing.
   claim if result is :cross(_) {
     every word in words_of(tidied(line)), first in party, second in party {
-      if is_called(first, word) and is_called(second, word) { first == second }
+      if first.is_called(word) and second.is_called(word) { first == second }
     }
   }
 
@@ -50,8 +50,8 @@ pub fn parse(line: Str, party: [Piece]) -> Command {
 
   var riders = List<Piece>()
   for word in words {
-    if party.count(piece => is_called(piece, word)) > 1 { return :unclear }
-    riders.push(party.first_where(piece => is_called(piece, word)) else return :unknown(word))
+    if party.count(piece => piece.is_called(word)) > 1 { return :unclear }
+    riders.push(party.first_where(piece => piece.is_called(word)) else return :unknown(word))
   }
 
   :cross(Load(riders))
@@ -60,9 +60,3 @@ pub fn parse(line: Str, party: [Piece]) -> Command {
 fn tidied(line: Str) -> Text { line.lower_ascii().replace(",", " ") }
 
 fn words_of(tidy: Str) -> List<Str> { tidy.words().filter(word => word != "and" and word != "the") }
-
-fn is_called(piece: Piece, word: Str) -> Bool {
-  piece.name.starts_with(word)
-    or (piece is :bike and word == "bicycle")
-    or (piece is :case | :satchel and word == "briefcase")
-}
