@@ -2,7 +2,8 @@
 import ./cast { Clash, Piece }
 import ./commute { Traveler }
 import ./page { bullet, columns, gap, wrapped }
-import ./week { Day }
+import ./plan { Plan }
+import ./puzzle { Puzzle }
 import ./wording
 
 const introduction = """
@@ -37,8 +38,9 @@ pub fn help() -> List<Text> {
   rules.flat_map(rule => bullet(rule)) + gap() + columns(commands)
 }
 
-pub fn today(day: Day) -> List<Text> {
-  travelers = day.start().travelers
+pub fn today(puzzle: Puzzle) -> List<Text> {
+  start = puzzle.start()
+  travelers = start.travelers
   var rows: List<List<Text>> = [["", "kg", "landing", "ashore by", ""]]
   for traveler in travelers { rows.push(row(traveler)) }
 
@@ -48,11 +50,29 @@ pub fn today(day: Day) -> List<Text> {
     clash => bullet("Without {wording.name(clash.minder)}, {wording.trouble(clash)}.")
   )
 
-  wrapped("{day.title.upper_ascii()}. {day.story} The raft has {day.room} spaces.")
+  sharing = if puzzle is :saturday(plan) {
+    gap() + quoted("To share this puzzle:", plan)
+  } else {
+    []
+  }
+
+  wrapped("{puzzle.title().upper_ascii()}. {puzzle.story()} The raft has {start.room} spaces.")
     + gap()
     + columns(rows, [:left, :right, :right, :right])
-    + if warnings.is_empty() { [] } else { gap() + warnings }
+    + (if warnings.is_empty() { [] } else { gap() + warnings })
+    + sharing
 }
+
+// Says how to get back to the puzzle that's being left for another.
+pub fn way_back(left: Puzzle, entered: Puzzle) -> List<Text> {
+  if left is :saturday(plan) and entered is :saturday(_) {
+    return quoted("That commute is kept. To go back to it:", plan)
+  }
+
+  wrapped("{left.title()}'s commute is kept. Type {left.title().lower_ascii()} to go back to it.")
+}
+
+fn quoted(lead: Str, plan: Plan) -> List<Text> { wrapped(lead) + ["  {plan.line()}"] }
 
 fn row(traveler: Traveler) -> List<Text> {
   piece = traveler.piece

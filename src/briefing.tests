@@ -1,5 +1,7 @@
+import ./week { Day }
+
 test "the briefing has each traveler's numbers, and only the clashes that matter today" {
-  expect today(:wednesday).join("\n") == """
+  expect today(:weekday(:wednesday)).join("\n") == """
     WEDNESDAY. Ada has brought her bicycle, and Zeke has never held a paddle. The
     raft has 3 spaces.
 
@@ -16,5 +18,5 @@ test "the briefing has each traveler's numbers, and only the clashes that matter
 }
 
 test "everything fits in 80 columns" {
-  expect (welcome() + help() + today(each(Day.all))).all(line => line.size < 80)
+  expect (welcome() + help() + today(:weekday(each(Day.all)))).all(line => line.size < 80)
 }

@@ -72,12 +72,12 @@ pub fn hint(route: Route) -> Text {
 
   if solver.best_finish(route) is some(best) {
     next = best.crossings[route.crossings.size]
-    return "Send {wording.names(next.load.list())}. From here you can finish at block {best.score().drift}, in {best.score().crossings} crossings in all."
+    return "Send {wording.names(next.load.list())}. From here you can finish at block {best.score().drift}, in {best.score().crossings.with_noun("crossing")} in all."
   }
 
   var earlier = route
   loop {
-    _ = earlier.undo() else panic("every day can be finished from its start")
+    _ = earlier.undo() else panic("every puzzle can be finished from its start")
     if solver.best_finish(earlier) is not none { break }
   }
 
@@ -86,5 +86,5 @@ pub fn hint(route: Route) -> Text {
 }
 
 fn best_from_start(route: Route) -> Route {
-  solver.best_finish(Route(route.start)) else panic("every day can be finished from its start")
+  solver.best_finish(Route(route.start)) else panic("every puzzle can be finished from its start")
 }

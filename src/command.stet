@@ -1,6 +1,7 @@
 // Reads what the player types.
 import ./cast { Piece }
 import ./load { Load }
+import ./plan { Flaw, Plan }
 import ./week { Day }
 
 pub type Command =
@@ -14,6 +15,9 @@ pub type Command =
   | help
   | next
   | play(Day)
+  | saturday
+  | plan(Plan)
+  | flawed_plan(Flaw)
   | quit
   | blank
   | unknown(word: Text)
@@ -29,11 +33,13 @@ table keyword(word: Str) -> Command? {
   "who" or "w"             => :who
   "help" or "rules" or "?" => :help
   "next" or "n"            => :next
+  "saturday"               => :saturday
   "quit" or "q" or "exit"  => :quit
   else                     => none
 }
 
-// A line is a keyword, a day, or the names of some of the party, each of which may be cut short.
+// A line is a keyword, a day, a plan, or the names of some of the party, each of which may be cut
+// short.
 pub fn parse(line: Str, party: [Piece]) -> Command {
   // A word that could mean two riders never makes a crossing.
   claim if result is :cross(_) {
@@ -47,6 +53,9 @@ pub fn parse(line: Str, party: [Piece]) -> Command {
   if words.is_empty() { return :blank }
   if words is [word] and keyword(word) is some(command) { return command }
   if words is [word] and Day.from_name(word) is some(day) { return :play(day) }
+  if words[0] == "plan" {
+    return Command.plan(plan.read(words[1..])) catch flaw { :flawed_plan(flaw) }
+  }
 
   var riders = List<Piece>()
   for word in words {

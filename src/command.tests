@@ -52,3 +52,13 @@ test "the first word that's unknown or unclear decides" {
   expect parse("ada zzz briefcase", Piece.all) == :unknown("zzz")
   expect parse("case satchel briefcase", Piece.all) == :unclear
 }
+
+test "plan and saturday are typed in full, and plan begins its line" {
+  expect parse("Saturday", Piece.all) == :saturday
+  expect parse("Plan, 2 and the dog, OMAR 3", [:ada]) == :plan(plan.read(["2", "omar", "3", "dog"]))
+  expect parse("plan", Piece.all) == :flawed_plan(:malformed)
+  expect parse("satur", Piece.all) == :unknown("satur")
+  expect parse("saturday ada", Piece.all) == :unknown("saturday")
+  expect parse("pla 2 a 1", Piece.all) == :unknown("pla")
+  expect parse("ada plan", Piece.all) == :unknown("plan")
+}

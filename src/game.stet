@@ -7,65 +7,81 @@ import ./command { Command }
 import ./load { Load }
 import ./page { bullet, gap, wrapped }
 import ./picture
+import ./plan { Plan }
+import ./puzzle { Puzzle }
 import ./route { Route }
 import ./solver
 import ./week { Day }
 import ./wording
 
 pub type Game {
-  day: Day,
+  puzzle: Puzzle,
   route: Route,
-  kept: Map<Day, Route> = Map(),  // These are the routes of the other days that have been visited.
+  kept: Map<Puzzle, Route> = Map(),  // These are the routes of the other puzzles that were visited.
+  latest_plan: Plan? = none,
   pub readonly has_quit: Bool = false,
 }
 
-pub fn Game.new(day: Day) -> Game { Game { day, route: Route(day.start()) } }
+pub fn Game.new(day: Day) -> Game { Game { puzzle: :weekday(day), route: Route(day.start()) } }
 
 pub fn Game.opening(self) -> List<Text> {
-  briefing.welcome() + gap() + briefing.today(@day) + @scene()
+  briefing.welcome() + gap() + briefing.today(@puzzle) + @scene()
 }
 
-// Returns a day's route. A day that hasn't been visited is at its start.
-spec fn Game.route_on(self, day: Day) -> Route {
-  if day == @day { @route } else { @kept.get(day) else Route(day.start()) }
+// Returns a puzzle's route. A puzzle that hasn't been visited is at its start.
+spec fn Game.route_on(self, puzzle: Puzzle) -> Route {
+  if puzzle == @puzzle { @route } else { @kept.get(puzzle) else Route(puzzle.start()) }
 }
 
 pub fn Game.respond(edit self, line: Str) -> List<Text> {
   spec typed = command.parse(line, old @party())
 
-  // Nothing that's typed on one day changes another's commute.
-  claim every day: Day {
-    if day != old @day { identical(@route_on(day), (old self).route_on(day)) }
+  // Nothing that's typed in one puzzle changes another's commute.
+  claim every puzzle: Puzzle {
+    if puzzle != old @puzzle { identical(@route_on(puzzle), (old self).route_on(puzzle)) }
   }
 
-  // Only a crossing, undo or restart changes the commute of the day that it's typed on.
-  claim if typed is not :cross(_) | :undo | :restart { identical(@route_on(old @day), old @route) }
+  // Only a crossing, undo or restart changes the commute of the puzzle that it's typed in.
+  claim if typed is not :cross(_) | :undo | :restart {
+    identical(@route_on(old @puzzle), old @route)
+  }
 
-  // Only next or a day's name changes the day.
-  claim @day == match typed {
-    :play(day) => day
-    :next => (old @day).next() else old @day
-    else => old @day
+  // Only next, a day's name or a plan changes the puzzle.
+  claim match typed {
+    :play(day) => @puzzle == :weekday(day)
+    :next => @puzzle
+      == if (old @puzzle).next_day() is some(day) { :weekday(day) } else { old @puzzle }
+    :saturday => @puzzle
+      == if old @latest_plan is some(plan) { :saturday(plan) } else { old @puzzle }
+    :plan(plan) => @puzzle == :saturday(plan) or @puzzle == old @puzzle
+    else => @puzzle == old @puzzle
   }
 
   match command.parse(line, @party()) {
     :cross(load) => @cross(load)
     :undo => @undo()
     :restart => {
-      @route = Route(@day.start())
+      @route = Route(@puzzle.start())
       @scene()
     }
     :map => @scene()
-    :who => briefing.today(@day) + gap() + @prompt()
+    :who => briefing.today(@puzzle) + gap() + @prompt()
     :hint => @hint()
     :best => coach.side_by_side(@route) + gap() + @prompt()
     :help => briefing.help() + gap() + @prompt()
-    :next => if @day.next() is some(day) {
-      @go_to(day)
+    :next => if @puzzle.next_day() is some(day) {
+      @go_to(:weekday(day))
     } else {
-      wrapped("Friday is the last day. Type a day's name to go to that day.") + @prompt()
+      wrapped("There's no next day. Type deal for a new puzzle, or a day's name.") + @prompt()
     }
-    :play(day) => @go_to(day)
+    :play(day) => @go_to(:weekday(day))
+    :saturday => if @latest_plan is some(plan) {
+      @go_to(:saturday(plan))
+    } else {
+      wrapped("Saturday has no puzzle yet. Type deal, or plan your own.") + @prompt()
+    }
+    :plan(plan) => @try_plan(plan)
+    :flawed_plan(flaw) => wrapped(wording.flaw(flaw)) + @prompt()
     :quit => {
       @has_quit = true
       []
@@ -88,21 +104,30 @@ fn Game.party(self) -> List<Piece> {
   Load(@route.start.travelers.map(traveler => traveler.piece)).list()
 }
 
-fn Game.go_to(edit self, day: Day) -> List<Text> {
-  claim @day == day
-  claim every weekday: Day { identical(@route_on(weekday), (old self).route_on(weekday)) }
+fn Game.try_plan(edit self, plan: Plan) -> List<Text> {
+  if solver.best_finish(Route(plan.start())) is none {
+    return wrapped("That commute can't be finished.") + @prompt()
+  }
+
+  @latest_plan = plan
+  @go_to(:saturday(plan))
+}
+
+fn Game.go_to(edit self, puzzle: Puzzle) -> List<Text> {
+  claim @puzzle == puzzle
+  claim every other: Puzzle { identical(@route_on(other), (old self).route_on(other)) }
 
   is_under_way = not @route.crossings.is_empty() and not @route.now().is_finished()
-  reminder = if day != @day and is_under_way {
-    wrapped("{@day.title}'s commute is kept. Type {@day.name} to go back to it.") + gap()
+  reminder = if puzzle != @puzzle and is_under_way {
+    briefing.way_back(@puzzle, puzzle) + gap()
   } else {
     []
   }
 
-  @kept[@day] = @route
-  @day = day
-  @route = @kept.swap_remove(day) else Route(day.start())
-  reminder + briefing.today(day) + @scene()
+  @kept[@puzzle] = @route
+  @puzzle = puzzle
+  @route = @kept.swap_remove(puzzle) else Route(puzzle.start())
+  reminder + briefing.today(puzzle) + @scene()
 }
 
 fn Game.cross(edit self, load: Load) -> List<Text> {
@@ -134,7 +159,11 @@ fn Game.scene(self) -> List<Text> {
 fn Game.prompt(self) -> List<Text> {
   now = @route.now()
   if now.is_finished() {
-    onward = if @day.next() is some(day) { "next for {day.title}" } else { "quit for the weekend" }
+    onward = if @puzzle.next_day() is some(day) {
+      "next for {day.title}"
+    } else {
+      "deal for a new puzzle"
+    }
 
     return wrapped("Type best to see my route, restart to try again, or {onward}.")
   }

@@ -108,7 +108,7 @@ test "the player can move on a day, or jump to one" {
   expect play(:monday, "next") == play(:friday, "tuesday")
   expect play(:monday, "a p; next; map") == play(:tuesday, "map")
   expect play(:friday, "a p z s; next") == """
-    Friday is the last day. Type a day's name to go to that day.
+    There's no next day. Type deal for a new puzzle, or a day's name.
     Crossing 2, from block 3 on the office bank, with 4 spaces. Who rides?
     """
 }
@@ -128,7 +128,8 @@ test "a day comes back as it was left, whether under way, stuck or finished" {
   expect map.ends_with(ending)
 
   var game = Game(day)
-  expect game.play("{crossings}; {away}; {day.title}") == "{briefing.today(day).join("\n")}\n{map}"
+  expect game.play("{crossings}; {away}; {day.title}")
+    == "{briefing.today(:weekday(day)).join("\n")}\n{map}"
   expect game.play("hint") == play(day, "{crossings}; hint")
   expect game.play("best") == play(day, "{crossings}; best")
   expect game.play("undo") == play(day, "{crossings}; undo")
@@ -160,13 +161,129 @@ test "undo and restart leave the other days alone" {
 
 expect play(:monday, "help").contains("Each day keeps its commute")
 
+test "an accepted plan goes to Saturday, whose briefing ends with the plan" {
+  expect play(:monday, "plan 2 omar 5, ADA 7 and the case") == """
+    SATURDAY. The office needs everyone in. The raft has 2 spaces.
+
+              kg  landing  ashore by
+      Ada     60        7          9  paddles 70 kg a block, walks back 2
+        case  10        7          9  Ada's briefcase
+      Omar    90        5         10  paddles 60 kg a block, walks back 5
+
+    To share this puzzle:
+      plan 2 ada 7 case omar 5
+
+               HOME BANK        RIVER         OFFICE BANK
+           Ada Omar case |[##]   ~          |  0
+                         |   ~          ~   |  1
+                         |          ~       |  2
+                         |      ~          ~|  3
+                         |  ~          ~    |  4
+                         |         ~        |  5    [O]
+                         |     ~          ~ |  6     ^
+                         | ~          ~     |  7 [A] ^
+                         |        ~         |  8  ^  ^
+                         |    ~          ~  |  9  ^  ^
+                         |~          ~      | 10     ^
+
+    Crossing 1, from block 0 on the home bank, with 2 spaces. Who rides?
+    """
+}
+
+test "Saturday has a weekday's commands, and no next day" {
+  var game = Game(:monday)
+  expect game.play("plan 2 ada 7 case omar 5; hint").starts_with(
+    "Send Ada and the case. From here you can finish at block 5, in 3 crossings in\nall."
+  )
+
+  prompt = "Type best to see my route, restart to try again, or deal for a new puzzle."
+  expect game.play("a c; a; a o").ends_with("A perfect commute. It can't be done better.\n{prompt}")
+  expect game.play("next")
+    == "There's no next day. Type deal for a new puzzle, or a day's name.\n{prompt}"
+  expect game.play("restart") == play(:monday, "plan 2 ada 7 case omar 5; map")
+}
+
+test "a puzzle may take one crossing" {
+  var game = Game(:tuesday)
+  expect game.play("PLAN 5 satchel z 4 bicycle a 9; hint").contains("in 1 crossing in all.")
+  expect game.play("a z b briefcase").contains("A perfect commute")
+  expect game.play("who")
+    .contains("\n\nTo share this puzzle:\n  plan 5 ada 9 bike zeke 4 satchel\n\n")
+}
+
+test "the whole cast can be planned" {
+  var game = Game(:monday)
+  expect game.play("plan 3 a 15 o 15 p 15 z 15 c b g d l s").contains("""
+    - Without Ada, Zeke would read the papers in Ada's case.
+
+    To share this puzzle:
+      plan 3 ada 15 case bike omar 15 gymbag dog priya 15 lunch zeke 15 satchel
+    """)
+  expect game.play("p b; p; a p z; a; o s l; p; a p g; p; p c d").contains("A perfect commute")
+}
+
+test "a refused plan gets its reason and the prompt, and changes nothing" {
+  malformed = """
+    A plan is 2 to 5 spaces, commuters with landings from 1 to 15, and any things,
+    as in "plan 2 ada 7 case omar 5".
+    """
+  (line, reason) = each<(Str, Str)>(
+    ("plan", malformed),
+    ("plan 2 ada 7 briefcase", malformed),
+    ("plan 2 ada 7 dog dog a 8", "The dog is listed twice."),
+    ("plan 2 ada 7 a 7", "Ada is listed twice."),
+    ("plan 2 ada 7 dog lunch", "The dog can't come without Omar."),
+    ("plan 2 zeke 15 satchel", "That commute can't be finished."),
+    ("plan 2 ada 3 omar 1 priya 1", "That commute can't be finished."),
+    ("plan 2 a 15 o 15 p 15 z 15 c b g d l s", "That commute can't be finished."),
+    ("plan 4 a 15 o 5 p 7 z 8 c b g d l s", "That commute can't be finished."),
+  )
+  var game = Game(:monday)
+  prompt = game.play(each("a p;", "plan 2 ada 4 omar 1 priya 1; a;"))
+  before = game
+  expect game.play(line) == "{reason}\n{prompt}"
+  expect game == before
+}
+
+test "saturday goes to the latest plan that was accepted" {
+  expect play(:monday, "plan 2 zeke 3; saturday") == """
+    Saturday has no puzzle yet. Type deal, or plan your own.
+    Crossing 1, from block 0 on the home bank, with 2 spaces. Who rides?
+    """
+  expect play(:monday, "plan 2 a 1; plan 2 a 2; plan 2 a 1; plan 2 z 3; friday; saturday")
+    == play(:monday, "plan 2 a 1")
+}
+
+test "each Saturday puzzle keeps its commute, however its plan is typed" {
+  var game = Game(:monday)
+  under_way = game.play("plan 2 ada 7 case omar 5; a c; saturday")
+  expect game.play("plan 2 ada 7 case omar 6")
+    == "That commute is kept. To go back to it:\n  plan 2 ada 7 case omar 5\n\n"
+      + play(:monday, "plan 2 ada 7 case omar 6")
+  expect game.play("a o; plan 2 c o 5 a 7")
+    == "That commute is kept. To go back to it:\n  plan 2 ada 7 case omar 6\n\n{under_way}"
+  expect game.play("plan 2 ada 7 case omar 5") == under_way
+  expect game.play("undo; plan 2 o 6 c a 7") == play(:monday, "plan 2 o 6 c a 7; a o; saturday")
+}
+
+test "a plan that copies a weekday has a commute of its own" {
+  copied = "plan 2 ada 7 case omar 5 priya 4"
+  monday = "Monday's commute is kept. Type monday to go back to it.\n\n"
+  saturday = "Saturday's commute is kept. Type saturday to go back to it.\n\n"
+  var game = Game(:monday)
+  expect game.play("a p; {copied}") == monday + play(:monday, copied)
+  expect game.play("a c; monday") == saturday + play(:monday, "a p; monday")
+  expect game.play("saturday") == monday + play(:monday, "{copied}; a c; saturday")
+}
+
 // Joins lines as the player reads them, whichever way they were wrapped.
 fn flowed(lines: [Text]) -> Text { lines.join(" ").words().list().join(" ") }
 
-fn expected_prompt(day: Day, now: Model, made: Int) -> Text {
+fn expected_prompt(puzzle: Puzzle, now: Model, made: Int) -> Text {
   if now.is_finished() {
     onward = ["next for Tuesday", "next for Wednesday", "next for Thursday", "next for Friday"]
-    return "restart to try again, or {onward.get(Int(day)) else "quit for the weekend"}."
+    next = if puzzle is :weekday(day) { onward.get(Int(day)) } else { none }
+    return "restart to try again, or {next else "deal for a new puzzle"}."
   }
 
   if now.groups().all(group => now.after(group) is none) {
@@ -191,7 +308,7 @@ fn Game.send(edit self, now: Model, riders: [Piece]) -> Model? {
     :refused(faults) => {
       [opening, reasons] =
         answer.split_text("The raft stays where it is.").list() else panic("{answer}")
-      prompt = " {expected_prompt(@day, now, made)}"
+      prompt = " {expected_prompt(@puzzle, now, made)}"
       expect opening == "" and reasons.ends_with(prompt) and @route == before
 
       bullets = reasons.trim_suffix(prompt).split_text(" - ").list()
@@ -204,7 +321,7 @@ fn Game.send(edit self, now: Model, riders: [Piece]) -> Model? {
       story = wording.crossing(Load(riders), toward)
       expect story.ends_with("drifts {wording.blocks(next.block - now.block)}.")
       expect answer.starts_with("{story} {flowed(picture.draw(@route))}")
-      expect answer.ends_with(expected_prompt(@day, next, made + 1))
+      expect answer.ends_with(expected_prompt(@puzzle, next, made + 1))
       expect answer.contains("Everyone is at work") == next.is_finished()
       expect model.is_same(@route.now(), next)
       next
@@ -227,7 +344,7 @@ test "in every position of the week, the answer to a crossing tells the truth" {
         for fault in faults { shown.add((now.is_across, fault)) }
       }
 
-      var game = Game { day, route: position.route }
+      var game = Game { puzzle: :weekday(day), route: position.route }
       _ = game.send(now, riders)
     }
   }
@@ -313,11 +430,13 @@ test "a sitting agrees with a plain stack of positions for each day" (
       }
 
       day = chosen
-      expect answer == flowed(reminder + briefing.today(day) + game.respond("map"))
+      expect answer == flowed(reminder + briefing.today(:weekday(day)) + game.respond("map"))
     }
 
     today = stacks[Int(day)]
-    expect game.day == day and model.is_same(game.route.now(), today.now) and not game.has_quit
-    expect answer.ends_with(expected_prompt(day, today.now, today.past.size))
+    expect game.puzzle == :weekday(day)
+      and model.is_same(game.route.now(), today.now)
+      and not game.has_quit
+    expect answer.ends_with(expected_prompt(:weekday(day), today.now, today.past.size))
   }
 }

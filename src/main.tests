@@ -20,6 +20,7 @@ test "nothing is read after quit" with scenarios {
 test "the first day can be chosen" with scenarios {
   with_game(() => {
     expect run_command("--day thursday").stdout.contains("THURSDAY")
+    expect run_command("--day saturday").exit_code == 2
     expect run_command("--day sunday").exit_code == 2
   })
 }

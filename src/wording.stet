@@ -2,6 +2,7 @@
 import ./cast { Clash, Piece }
 import ./commute { Bank, Obstacle }
 import ./load { Load }
+import ./plan { Flaw }
 
 pub fn name(piece: Piece) -> Text {
   if piece.is_commuter() { piece.label } else { "the {piece.label}" }
@@ -54,5 +55,13 @@ pub fn obstacle(obstacle: Obstacle) -> Text {
       walker = "{name(late.piece.owner())} can walk back {late.piece.walk()}"
       "block {block} is too far down for {name(late.piece)}: the landing is at {late.landing}, and {walker}."
     }
+  })
+}
+
+pub fn flaw(flaw: Flaw) -> Text {
+  capitalized(match flaw {
+    :malformed => "a plan is 2 to 5 spaces, commuters with landings from 1 to 15, and any things, as in \"plan 2 ada 7 case omar 5\"."
+    :listed_twice(piece) => "{name(piece)} is listed twice."
+    :no_owner(thing) => "{name(thing)} can't come without {name(thing.owner())}."
   })
 }
