@@ -68,7 +68,7 @@ pub fn can_move(from: Commute) -> Bool {
 }
 
 // Lists each group of the party that fits on the raft and has a paddler.
-fn loads_that_fit(commute: Commute) -> List<Load> {
+pub fn loads_that_fit(commute: Commute) -> List<Load> {
   var loads: List<Load> = [Load([])]
   for traveler in commute.travelers {
     larger = loads.map(load => Load(load.list() + [traveler.piece]))
