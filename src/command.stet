@@ -1,5 +1,6 @@
 // Reads what the player types.
 import ./cast { Piece }
+import ./deals
 import ./load { Load }
 import ./plan { Flaw, Plan }
 import ./week { Day }
@@ -18,6 +19,8 @@ pub type Command =
   | saturday
   | plan(Plan)
   | flawed_plan(Flaw)
+  | deal(deals.Number?)
+  | flawed_deal
   | quit
   | blank
   | unknown(word: Text)
@@ -34,12 +37,13 @@ table keyword(word: Str) -> Command? {
   "help" or "rules" or "?" => :help
   "next" or "n"            => :next
   "saturday"               => :saturday
+  "deal"                   => :deal(none)
   "quit" or "q" or "exit"  => :quit
   else                     => none
 }
 
-// A line is a keyword, a day, a plan, or the names of some of the party, each of which may be cut
-// short.
+// A line is a keyword, a day, a plan, a deal, or the names of some of the party, each of which may
+// be cut short.
 pub fn parse(line: Str, party: [Piece]) -> Command {
   // A word that could mean two riders never makes a crossing.
   claim if result is :cross(_) {
@@ -57,6 +61,10 @@ pub fn parse(line: Str, party: [Piece]) -> Command {
     return Command.plan(plan.read(words[1..])) catch flaw { :flawed_plan(flaw) }
   }
 
+  if words[0] == "deal" {
+    return :deal(deal_number(words[1..]) else return :flawed_deal)
+  }
+
   var riders = List<Piece>()
   for word in words {
     if party.count(piece => piece.is_called(word)) > 1 { return :unclear }
@@ -64,6 +72,11 @@ pub fn parse(line: Str, party: [Piece]) -> Command {
   }
 
   :cross(Load(riders))
+}
+
+fn deal_number(words: [Str]) -> deals.Number? {
+  [digits] = words else return none
+  deals.Number.of(try digits.parse_digits(10))
 }
 
 fn tidied(line: Str) -> Text { line.lower_ascii().replace(",", " ") }

@@ -62,3 +62,16 @@ test "plan and saturday are typed in full, and plan begins its line" {
   expect parse("pla 2 a 1", Piece.all) == :unknown("pla")
   expect parse("ada plan", Piece.all) == :unknown("plan")
 }
+
+test "deal is typed in full, alone or with a puzzle's number" {
+  expect parse("Deal", Piece.all) == :deal(none)
+  expect parse("deal 1", Piece.all) == :deal(1)
+  expect parse("DEAL, the 0300", Piece.all) == :deal(300)
+  expect parse("dea", Piece.all) == :unknown("dea")
+  expect parse("dog deal", Piece.all) == :unknown("deal")
+}
+
+test "anything else after deal is a flaw" {
+  rest = each("0", "301", "+1", "-1", "1.0", "dog", "1 2", "1,2", "99999999999999999999999")
+  expect parse("deal {rest}", Piece.all) == :flawed_deal
+}

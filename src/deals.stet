@@ -2,7 +2,7 @@
 // them ahead of time, so dealing takes no search, and a number's puzzle never changes.
 import ./plan { Plan }
 
-const count = 300
+pub const count = 300
 const plans: Str = embed "deals.txt"
 
 pub type Number = Int where 1 <= it <= count

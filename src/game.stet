@@ -4,6 +4,7 @@ import ./briefing
 import ./cast { Piece }
 import ./coach
 import ./command { Command }
+import ./deals
 import ./load { Load }
 import ./page { bullet, gap, wrapped }
 import ./picture
@@ -19,6 +20,7 @@ pub type Game {
   route: Route,
   kept: Map<Puzzle, Route> = Map(),  // These are the routes of the other puzzles that were visited.
   latest_plan: Plan? = none,
+  next_deal: deals.Number = 1,
   pub readonly has_quit: Bool = false,
 }
 
@@ -46,7 +48,7 @@ pub fn Game.respond(edit self, line: Str) -> List<Text> {
     identical(@route_on(old @puzzle), old @route)
   }
 
-  // Only next, a day's name or a plan changes the puzzle.
+  // Only next, a day's name, a plan or a deal changes the puzzle.
   claim match typed {
     :play(day) => @puzzle == :weekday(day)
     :next => @puzzle
@@ -54,6 +56,7 @@ pub fn Game.respond(edit self, line: Str) -> List<Text> {
     :saturday => @puzzle
       == if old @latest_plan is some(plan) { :saturday(plan) } else { old @puzzle }
     :plan(plan) => @puzzle == :saturday(plan) or @puzzle == old @puzzle
+    :deal(number) => @puzzle == :saturday(deals.plan_of(number else old @next_deal))
     else => @puzzle == old @puzzle
   }
 
@@ -82,6 +85,8 @@ pub fn Game.respond(edit self, line: Str) -> List<Text> {
     }
     :plan(plan) => @try_plan(plan)
     :flawed_plan(flaw) => wrapped(wording.flaw(flaw)) + @prompt()
+    :deal(number) => @deal(number else @next_deal)
+    :flawed_deal => wrapped("Type deal and a number from 1 to {deals.count}.") + @prompt()
     :quit => {
       @has_quit = true
       []
@@ -109,6 +114,15 @@ fn Game.try_plan(edit self, plan: Plan) -> List<Text> {
     return wrapped("That commute can't be finished.") + @prompt()
   }
 
+  @go_to_plan(plan)
+}
+
+fn Game.deal(edit self, number: deals.Number) -> List<Text> {
+  @next_deal = deals.after(number)
+  wrapped("Puzzle {number}.") + gap() + @go_to_plan(deals.plan_of(number))
+}
+
+fn Game.go_to_plan(edit self, plan: Plan) -> List<Text> {
   @latest_plan = plan
   @go_to(:saturday(plan))
 }

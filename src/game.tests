@@ -161,6 +161,11 @@ test "undo and restart leave the other days alone" {
 
 expect play(:monday, "help").contains("Each day keeps its commute")
 
+test "help lists Saturday's commands" {
+  command = each("plan", "deal", "saturday")
+  expect play(:monday, "help").contains("\n  {command}")
+}
+
 test "an accepted plan goes to Saturday, whose briefing ends with the plan" {
   expect play(:monday, "plan 2 omar 5, ADA 7 and the case") == """
     SATURDAY. The office needs everyone in. The raft has 2 spaces.
@@ -275,6 +280,55 @@ test "a plan that copies a weekday has a commute of its own" {
   expect game.play("a c; monday") == saturday + play(:monday, "a p; monday")
   expect game.play("saturday") == monday + play(:monday, "{copied}; a c; saturday")
 }
+
+test "a deal prints its number, and then just what typing its plan would" {
+  typed = "plan 3 ada 10 case priya 15 lunch zeke 1"
+  before = each<Text>("", "a p", "plan 2 ada 7 case omar 5; a c", "{typed}; a z", "deal 17; a z")
+  expect play(:monday, "{before}; deal 17") == "Puzzle 17.\n\n{play(:monday, "{before}; {typed}")}"
+}
+
+test "deal alone takes the number after the last one dealt" {
+  (before, number) = each<(Str, Int)>(
+    ("", 1),
+    ("deal", 2),
+    ("deal 200; deal 17", 18),
+    ("deal 299", 300),
+    ("deal 300", 1),
+    ("deal 17; deal 301; plan 2 a 1; friday", 18),
+    ("plan 3 ada 10 case priya 15 lunch zeke 1", 1),
+  )
+  expect play(:monday, "{before}; deal") == play(:monday, "deal {number}")
+}
+
+test "a dealt puzzle keeps its commute, however it's come back to" {
+  under_way = play(:monday, "deal 17; a z; saturday")
+  expect under_way.contains("Crossing 2, from block 2")
+  expect play(:monday, "deal 17; a z; monday; saturday") == under_way
+  expect play(:monday, "deal 17; a z; deal; plan 3 z 1 l c p 15 a 10") == under_way
+  expect play(:monday, "deal 17; a z; deal 16; deal") == "Puzzle 17.\n\n{under_way}"
+  expect play(:monday, "deal 17; a z; deal").starts_with("""
+    Puzzle 18.
+
+    That commute is kept. To go back to it:
+      plan 3 ada 10 case priya 15 lunch zeke 1
+
+    SATURDAY.
+    """)
+}
+
+test "a refused deal gets the prompt, and changes nothing" {
+  var game = Game(:friday)
+  prompt = game.play(each("", "deal 17; a z;"))
+  before = game
+  expect game.play(each("deal 0", "deal 301", "deal dog", "deal 1 2"))
+    == "Type deal and a number from 1 to 300.\n{prompt}"
+  expect game == before
+}
+
+expect play(:friday, "a p z s; p; o l b; a; a p c g; p; p d; next") == """
+  There's no next day. Type deal for a new puzzle, or a day's name.
+  Type best to see my route, restart to try again, or deal for a new puzzle.
+  """
 
 // Joins lines as the player reads them, whichever way they were wrapped.
 fn flowed(lines: [Text]) -> Text { lines.join(" ").words().list().join(" ") }
