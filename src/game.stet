@@ -110,6 +110,13 @@ fn Game.party(self) -> List<Piece> {
 }
 
 fn Game.try_plan(edit self, plan: Plan) -> List<Text> {
+  // A plan is accepted just when the solver finishes it, and a refusal changes nothing.
+  claim if solver.best_finish(Route(plan.start())) is none {
+    identical(self, old self)
+  } else {
+    @puzzle == :saturday(plan) and @latest_plan == plan
+  }
+
   if solver.best_finish(Route(plan.start())) is none {
     return wrapped("That commute can't be finished.") + @prompt()
   }

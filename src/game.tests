@@ -1,5 +1,6 @@
 import ./commute { Bank, Obstacle }
-import ./model { Model }
+import ./model { Draw, Model, Spaces }
+import ./route { Score }
 
 // Plays lines that are separated by semicolons, and returns the answer to the last.
 fn Game.play(edit self, lines: Str) -> Text {
@@ -248,6 +249,22 @@ test "a refused plan gets its reason and the prompt, and changes nothing" {
   before = game
   expect game.play(line) == "{reason}\n{prompt}"
   expect game == before
+}
+
+test "a plan is accepted exactly when trying every route finds a finish" (
+  room: Spaces,
+  draw: Draw,
+) {
+  set_time_limit(300s)
+  var line = "plan {room}", known = Map<Model, Score?>()
+  for ticket in draw.tickets() {
+    for thing in ticket.things { line.add(" {thing.name}") }
+    line.add(" {ticket.commuter.name} {ticket.landing}")
+  }
+
+  can_finish = Model.of(room, draw.tickets()).best(edit known) is not none
+  expect play(:monday, line)
+    .starts_with(if can_finish { "SATURDAY." } else { "That commute can't be finished." })
 }
 
 test "saturday goes to the latest plan that was accepted" {

@@ -11,11 +11,16 @@ type Lead { commute: Commute, picks: List<Int>, at_best: Score }
 // Continues the route to the finish with the best score, or returns none if it can't be finished.
 // The search always ends, since every crossing drifts toward the last landing.
 pub fn best_finish(route: Route) -> Route? {
+  claim if result is some(best) {
+    best.now().is_finished() and identical(best.start, route.start)
+  }
+
   var finished = route
   for load in try best_loads(route.now()) {
     finished.cross(load) catch _ { panic("the search has already made this crossing") }
   }
 
+  if not finished.now().is_finished() { panic("the search has already finished this way") }
   finished
 }
 
