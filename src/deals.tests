@@ -30,12 +30,7 @@ test "each has three commuters and two things, and another party than the next" 
 fn best_crossings(number: Number) -> Int {
   dealt = plan_of(number)
   best = solver.best_finish(Route(dealt.start())) else panic("puzzle {number} can't be finished")
-  var now = Model.of(dealt.room, dealt.tickets)
-  for crossing in best.crossings {
-    now = now.after(crossing.load.list()) else panic("the model refuses a crossing of the best")
-  }
-
-  expect now.is_finished()
+  expect Model.of(dealt.room, dealt.tickets).is_finished_by(best.crossings)
   best.crossings.size
 }
 

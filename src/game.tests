@@ -251,20 +251,37 @@ test "a refused plan gets its reason and the prompt, and changes nothing" {
   expect game == before
 }
 
-test "a plan is accepted exactly when trying every route finds a finish" (
-  room: Spaces,
-  draw: Draw,
-) {
-  set_time_limit(300s)
-  var line = "plan {room}", known = Map<Model, Score?>()
+// Types the plan, and checks that the model can finish it by the best route if it's accepted, and
+// by no route if it's refused. Returns whether it was accepted.
+fn checked_plan(room: Spaces, draw: Draw) -> Bool {
+  var line = "plan {room}", game = Game(:monday), known = Map<Model, Score?>()
   for ticket in draw.tickets() {
     for thing in ticket.things { line.add(" {thing.name}") }
     line.add(" {ticket.commuter.name} {ticket.landing}")
   }
 
-  can_finish = Model.of(room, draw.tickets()).best(edit known) is not none
-  expect play(:monday, line)
-    .starts_with(if can_finish { "SATURDAY." } else { "That commute can't be finished." })
+  start = Model.of(room, draw.tickets())
+  answer = game.play(line)
+  if answer.starts_with("SATURDAY.") {
+    best = solver.best_finish(game.route) else panic("an accepted plan has no best route")
+    expect model.is_same(game.route.now(), start) and start.is_finished_by(best.crossings)
+    return true
+  }
+
+  expect answer.starts_with("That commute can't be finished.")
+  best = start.best(edit known, model.search_limit) catch model.TooManyPositions(_) { return false }
+  expect best is none
+  false
+}
+
+test "a plan is accepted exactly when the model can finish it" (room: Spaces, draw: Draw) {
+  set_time_limit(300s)
+  _ = checked_plan(room, draw)
+}
+
+test "a plan with too many routes for the model to try is accepted" {
+  draw = Draw { pieces: [:dog, :gymbag, :lunch, :case, :zeke], landings: [14, 14, 14, 14] }
+  expect checked_plan(5, draw)
 }
 
 test "saturday goes to the latest plan that was accepted" {

@@ -3,7 +3,7 @@
 import ./cast { Clash, Piece }
 import ./commute { Bank, Commute, Obstacle, Place, Ticket, Traveler }
 import ./load { Load }
-import ./route { Route, Score }
+import ./route { Crossing, Route, Score }
 import ./solver
 import ./week { Day }
 
@@ -194,14 +194,22 @@ fn Model.absentees(self) -> List<List<Piece>> {
   absent + [copy Piece.all]
 }
 
-// Tries every way to go on, depth first, and returns the best score for what's left.
-pub fn Model.best(self, edit known: Map<Model, Score?>) -> Score? {
+// A large party with late landings can reach millions of positions, which would take the model
+// many minutes. So a test that draws its party has the model try only this many.
+pub const search_limit = 100_000
+
+pub data TooManyPositions {}
+
+// Tries every way to go on, depth first, and returns the best score for what's left. It fails if
+// that takes more positions than a limit that it's given.
+pub fn Model.best(self, edit known: Map<Model, Score?>, limit: Int? = none) -> Score? {
   if @is_finished() { return Score { crossings: 0, drift: @block } }
   if known.get(self) is some(score) { return score }
+  if limit is some(most) and known.size >= most { fail TooManyPositions {} }
 
   var scores = List<Score>()
   for group in @groups() {
-    if @after(group) is some(next) and next.best(edit known) is some(rest) {
+    if @after(group) is some(next) and next.best(edit known, limit) is some(rest) {
       scores.push(Score { ..rest, crossings: rest.crossings + 1 })
     }
   }
@@ -209,6 +217,13 @@ pub fn Model.best(self, edit known: Map<Model, Score?>) -> Score? {
   best = scores.min_by(score => (score.crossings, score.drift))
   known[self] = best
   best
+}
+
+// Returns whether all of the crossings are allowed, and get everyone across.
+pub fn Model.is_finished_by(self, crossings: [Crossing]) -> Bool {
+  var now = self
+  for crossing in crossings { now = now.after(crossing.load.list()) else return false }
+  now.is_finished()
 }
 
 // A point that a player can reach, with the route there and the best score that's still possible.

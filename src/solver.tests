@@ -1,5 +1,6 @@
 import ./commute { Ticket }
 import ./model { Draw, Model, Spaces }
+import ./plan
 import ./route { Score }
 import ./week { Day }
 
@@ -62,21 +63,47 @@ test "of the routes that tie for best, the player is shown the same one" {
 test "for any party, the solver agrees with trying every route" (
   room: Spaces,
   draw: Draw,
-  walk: [u8; 6],
+  walk: [u8; 5],
 ) {
   set_time_limit(300s)
   start = commute.start(room, draw.tickets()) else panic("every owner has come")
   var route = Route(start), now = Model.of(room, draw.tickets()), known = Map<Model, Score?>()
-  for made, pick in walk {
-    best = now.best(edit known).map(rest => Score { ..rest, crossings: made + rest.crossings })
-    expect best_finish(route)?.score() == best
-
+  var visited: List<(Route, Model)> = [(route, now)]
+  for pick in walk {
     allowed = now.groups().filter(group => now.after(group) is not none)
     if now.is_finished() or allowed.is_empty() { break }
     riders = allowed[Int(pick) % allowed.size]
     route.cross(Load(riders))
     now = now.after(riders) else panic("an allowed crossing is refused")
+    visited.push((route, now))
   }
+
+  // Later positions have fewer routes, so they're compared before the model can reach its limit.
+  while visited.pop() is some((so_far, position)) {
+    left = position.best(edit known, model.search_limit) catch model.TooManyPositions(_) { break }
+    best = left.map(rest => Score { ..rest, crossings: so_far.crossings.size + rest.crossings })
+    expect best_finish(so_far)?.score() == best
+  }
+}
+
+// These are beyond the model's limit. Their scores came from a breadth-first search that was
+// written apart from the solver, and tried up to 14 million positions.
+test "the largest parties get the scores that trying every route gives" {
+  set_time_limit(120s)
+  (line, crossings_and_drift) = each<(Str, (Int, Int)?)>(
+    ("5 a 15 c b o 15 g d p 15 l z 15 s", (5, 10)),
+    ("4 a 15 c b o 15 g d p 15 l z 15 s", (7, 12)),
+    ("3 a 15 c b o 15 g d p 15 l z 15 s", (9, 15)),
+    ("2 a 15 c b o 15 g d p 15 l z 15 s", none),
+    ("5 a 14 c o 14 g d p 14 l z 14", (3, 7)),
+    ("3 a 15 c b o 14 g p 15 l z 14 s", (9, 14)),
+    ("3 a 13 c b o 10 g d p 10 l z 13 s", none),
+    ("3 a 11 c b o 9 g d p 15 l z 13 s", none),
+    ("3 a 14 c b o 11 g d p 9 l z 13 s", none),
+    ("2 a 15 c o 15 g d p 15 l z 15 s", none),
+  )
+  score = best_finish(Route(plan.read(line.words().list()).start()))?.score()
+  expect score.map(best => (best.crossings, best.drift)) == crossings_and_drift
 }
 
 // The outlook lets any thing be taken back from the office bank, but the rules don't.
