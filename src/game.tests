@@ -217,6 +217,16 @@ test "a puzzle may take one crossing" {
     .contains("\n\nTo share this puzzle:\n  plan 5 ada 9 bike zeke 4 satchel\n\n")
 }
 
+test "a refused plan leaves a lost commute to be undone and finished" {
+  var game = Game(:monday)
+  expect game.play("plan 2 ada 4 omar 1 priya 1; a; hint")
+    .starts_with("There's no way to finish from here. Type undo once.")
+  expect game.play("plan 2 ada 3 omar 1 priya 1; undo")
+    .starts_with("Took back the crossing of Ada.")
+  expect game.play("a p; a; a o").contains("A perfect commute")
+  expect game.play("restart") == play(:monday, "plan 2 ada 4 omar 1 priya 1; map")
+}
+
 test "the whole cast can be planned" {
   var game = Game(:monday)
   expect game.play("plan 3 a 15 o 15 p 15 z 15 c b g d l s").contains("""
@@ -446,6 +456,9 @@ type Step =
   | restart
   | next
   | play(Day)
+  | saturday
+  | plan(Sample)
+  | deal
   | idle(Idle)
 
 table Idle | line: Str {
@@ -454,24 +467,57 @@ table Idle | line: Str {
   help     | "help"
   blank    | ""
   stranger | "ada xavier"
+  hopeless | "plan 2 ada 3 omar 1 priya 1"
+  repeated | "plan 2 ada 7 a 7"
+  misdeal  | "deal 301"
 }
+
+// A few Saturday puzzles, so that a sitting often comes back to one. Each has a way to type it, and
+// the plan that's printed for it.
+table Sample      | typed: Str            | shared: Str {
+  like_monday     | "2 p 4 o 5 c a 7"     | "2 ada 7 case omar 5 priya 4"
+  one_block_later | "2 c a 7 p 4 o 6"     | "2 ada 7 case omar 6 priya 4"
+  seventeenth     | "3 z 1 l c p 15 a 10" | "3 ada 10 case priya 15 lunch zeke 1"
+}
+
+fn Sample.puzzle(self) -> Puzzle { :saturday(plan.read(@shared.words().list())) }
 
 type Steps = List<Step> where it.size <= 40
 
-// One day's position, and each earlier one with the riders who left it.
+// One puzzle's position, and each earlier one with the riders who left it.
 data Stack { now: Model, past: List<(Model, List<Piece>)> = [] }
 
-test "a sitting agrees with a plain stack of positions for each day" (
+fn Stack.new(puzzle: Puzzle) -> Stack {
+  match puzzle {
+    :weekday(day) => Stack { now: Model(day) }
+    :saturday(plan) => Stack { now: Model.of(plan.room, plan.tickets) }
+  }
+}
+
+fn expected_reminder(left: Puzzle, entered: Puzzle) -> Text {
+  if left is :weekday(day) {
+    return "{day.title}'s commute is kept. Type {day.name} to go back to it."
+  }
+
+  if entered is :weekday(_) {
+    return "Saturday's commute is kept. Type saturday to go back to it."
+  }
+
+  sample = Sample.all.first_where(sample => sample.puzzle() == left) else panic("not a sample")
+  "That commute is kept. To go back to it: plan {sample.shared}"
+}
+
+test "a sitting agrees with a plain stack of positions for each puzzle" (
   first_day: Day,
   steps: Steps,
 ) {
   set_time_limit(120s)
-  var game = Game(first_day), day = first_day
-  var stacks = Day.all.map(weekday => Stack { now: Model(weekday) })
+  var game = Game(first_day), puzzle = Puzzle.weekday(first_day), latest: Puzzle? = none
+  var stacks = Map<Puzzle, Stack>()
   for step in steps {
-    edit stack = stacks[Int(day)]
+    edit stack = stacks.get_or_insert(puzzle, Stack(puzzle))
     now = stack.now
-    var riders = List<Piece>(), line: Text = "map", new_day: Day? = none
+    var riders = List<Piece>(), line: Text = "map", entered: Puzzle? = none, heading = List<Text>()
     match step {
       :allowed(pick) => {
         allowed = now.groups().filter(group => now.after(group) is not none)
@@ -483,15 +529,30 @@ test "a sitting agrees with a plain stack of positions for each day" (
       :undo => { line = "undo" }
       :restart => {
         line = "restart"
-        stack = Stack { now: Model(day) }
+        stack = Stack(puzzle)
       }
       :next => {
         line = "next"
-        new_day = Day.all.get(Int(day) + 1)
+        if puzzle is :weekday(day) and Day.all.get(Int(day) + 1) is some(tomorrow) {
+          entered = :weekday(tomorrow)
+        }
       }
       :play(chosen) => {
         line = chosen.title
-        new_day = chosen
+        entered = :weekday(chosen)
+      }
+      :saturday => {
+        line = "saturday"
+        entered = latest
+      }
+      :plan(sample) => {
+        line = "plan {sample.typed}"
+        entered = sample.puzzle()
+      }
+      :deal => {
+        line = "deal 17"
+        heading.push("Puzzle 17.")
+        entered = Sample.seventeenth.puzzle()
       }
       :idle(idle) => line = idle.line
     }
@@ -509,22 +570,20 @@ test "a sitting agrees with a plain stack of positions for each day" (
       stack.now = before
     }
 
-    if new_day is some(chosen) {
-      var reminder = List<Text>()
-      if chosen != day and stack.past.size >= 1 and not stack.now.is_finished() {
-        reminder.push(
-          "{day.title}'s commute is kept. Type {day.title.lower_ascii()} to go back to it."
-        )
+    if entered is some(chosen) {
+      if chosen != puzzle and stack.past.size >= 1 and not stack.now.is_finished() {
+        heading.push(expected_reminder(puzzle, chosen))
       }
 
-      day = chosen
-      expect answer == flowed(reminder + briefing.today(:weekday(day)) + game.respond("map"))
+      puzzle = chosen
+      if chosen is :saturday(_) { latest = chosen }
+      expect answer == flowed(heading + briefing.today(puzzle) + game.respond("map"))
     }
 
-    today = stacks[Int(day)]
-    expect game.puzzle == :weekday(day)
+    today = stacks.get(puzzle) else Stack(puzzle)
+    expect game.puzzle == puzzle
       and model.is_same(game.route.now(), today.now)
       and not game.has_quit
-    expect answer.ends_with(expected_prompt(:weekday(day), today.now, today.past.size))
+    expect answer.ends_with(expected_prompt(puzzle, today.now, today.past.size))
   }
 }
