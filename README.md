@@ -1,6 +1,6 @@
 # Downstream to the Office
 
-A river crossing puzzle for the terminal. The bridge is shut, so four commuters share one small raft with their briefcases, their dry bags, a bicycle and a dog. Every crossing drifts downstream, and everyone has to be across before their own landing slips past. There are five puzzles, Monday to Friday, and the program compares each finished commute with its own best.
+A river crossing puzzle for the terminal. The bridge is shut, so four commuters share one small raft with their briefcases, their dry bags, a bicycle and a dog. Every crossing drifts downstream, and everyone has to be across before their own landing slips past. There are five puzzles from Monday to Friday, and on Saturday you plan your own or are dealt one. The program compares each finished commute with its own best.
 
     stet build
     tmp/main
@@ -34,6 +34,15 @@ The other commands are `undo`, `restart`, `map`, `who`, `hint`, `best`, `next`, 
 
 Each day keeps its commute until you quit, so you can leave a day and come back to it. Nothing is saved between runs.
 
+## Saturday
+Saturday has a weekday's rules and commands, and a puzzle that you choose. These three commands are typed in full, and `--day` takes only a weekday.
+
+- `plan 3 ada 11 bike omar 8 gymbag dog zeke 3` writes a puzzle. First come the raft's spaces, 2 to 5, and then the party in any order, with a landing from 1 to 15 after each commuter. The cast is Ada with her case and bike, Omar with his gymbag and dog, Priya with her lunch, and Zeke with his satchel. A thing can't come without its owner, and a plan that can't be finished is refused.
+- `deal 17` gives one of 300 numbered puzzles, the same on every run, and `deal` alone gives the next. The best takes 5 crossings in puzzles 1 to 100, 7 in 101 to 200, and 9 or more in the rest.
+- `saturday` goes back to the puzzle that was last planned or dealt.
+
+The briefing ends with the puzzle's plan, for you to share. Each Saturday puzzle keeps its own commute, and the same spaces, party and landings bring it back, however they're typed or dealt.
+
 ## What's proved
 These hold for any party from the cast, any raft and any landings.
 - A commute starts with all who are on the tickets and nobody else, beside the raft and bound for their ticket's landing. It always starts, unless someone is listed twice, a landing is upstream of the start, or a pair has come without its minder.
@@ -52,25 +61,31 @@ These hold for any party from the cast, any raft and any landings.
 - Undoing a crossing puts everything back.
 
 These hold for any line that's typed.
-- Nothing that's typed on one day changes another day's commute.
-- Only a line that's read as a crossing, `undo` or `restart` changes the commute of the day that you're on. So going to another day and back changes nothing.
-- Only a line that's read as `next` or a day's name changes the day, and it goes to the day that was asked for. `next` on Friday stays there.
+- Nothing that's typed in one puzzle changes another's commute.
+- Only a line that's read as a crossing, `undo` or `restart` changes the commute of the puzzle that you're on. So going to another puzzle and back changes nothing, and no plan or deal, accepted or refused, changes any commute.
+- Only a line that's read as `next`, a day's name, `saturday`, a plan or a deal changes the puzzle, and never to one that wasn't asked for. `next` goes to the next weekday, or stays put if there's none. Which puzzle is the latest, and which number is dealt next, are only tested.
+- A well-formed plan is accepted just when the solver finds a finish, and otherwise nothing changes. That the solver never misses a finish is only tested.
 - A line with a word that could mean two of the party is never read as a crossing, so it moves nothing. Splitting a line into words, and which riders a word can mean, are only tested.
 
 The proofs of the rules run from a load to the next position or a list of reasons, and no proof covers what's printed. They take the tables in src/cast.stet as given, along with who counts as a commuter or a paddler. They cover the calls that return, so they don't rule out a panic.
 
 ## What's only tested
-Most of these tests use a separate, plain model of the rules, in src/model.tests. It has its own copy of the cast's numbers, and lists every position that the five days can reach.
+Most of these tests use a separate, plain model of the rules, in src/model.tests. It has its own copy of the cast's numbers, and lists every position that the five weekdays can reach. Those are what "every position" means below.
 - The cast's numbers and clashes. In every position, every group on the raft's bank has to cross as it does in the model, or be refused for the same reasons, each given once.
 - That each thing is on its owner's ticket, and that no crossing is made after the finish.
-- That each day can be finished, and that the program's best can't be beaten. From every position, the solver is compared with an exhaustive search of the model.
-- Hints and verdicts. The hint is checked in every position that can still be finished, and the verdict in every finished one. The count of undos is checked on each day, for a sample of routes that covers a range of lengths and counts.
+- That each weekday can be finished, and that the program's best can't be beaten. From every position, the solver is compared with an exhaustive search of the model.
+- That a plan is accepted exactly when it can be finished, and that its best can't be beaten. On generated parties, an accepted plan's best route is played in the model. Refusals and best scores are compared with the model's search wherever that takes at most 100,000 positions. Beyond that, ten of the largest parties have their scores written out, and generated walks check that the solver's shortcut underrates no crossing.
+- All 300 deals: that they differ, their parties, that the model can play each one's best route, how many crossings that takes, and that half of the first crossings lose. The last two rely on the solver.
+- That each answer comes within two seconds. A script times the built program on the whole cast with every landing at 15, and on every deal played to its finish.
+- Hints and verdicts. The hint is checked in every weekday position that can still be finished, and the verdict in every finished one. The count of undos is checked on each weekday, for a sample of routes that covers a range of lengths and counts.
 - What the player reads. In every position, each allowed crossing is typed into the game, and so is each refused group that has a reason which the day hasn't yet shown. The reasons printed, the prompt and "Stuck!" are compared with the model. The sentences themselves are checked by examples, and for naming all who are at fault.
-- That commands do the right thing to the day's route. Generated sittings mix crossings, undo, restart and changes of day, against a stack of positions for each day. They also check what's printed on going to a day, and when it says that a commute is kept.
+- That commands do the right thing to the puzzle's route. Generated sittings mix crossings, undo, restart, plans, deals and changes of day, against a stack of positions for each puzzle. They also check what's printed on going to a puzzle, and when it says that a commute is kept.
 - The picture. The travelers, the raft, its wake and the landings are checked in every position.
 - Reading commands and riders' names, including "briefcase", the briefing and the listing of the best route, by examples.
+- Reading a plan, and which flaw is named, by examples. Generated parties have to make the same plan in any order, and read back from the line that's shared.
 
 ## What's checked as it runs
 Each of these would stop the program with a panic, and not give a wrong answer.
-- That the day's party can start, and can finish.
+- That the puzzle's party can start, and can finish.
+- That a route which the solver finds gets everyone across. So a plan that can't be finished is never accepted.
 - That the player's finish doesn't beat the one that the verdict calls best.
