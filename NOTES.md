@@ -1,7 +1,9 @@
 # Notes
 
 ## Open questions about the spec
-None.
+Six words can be both a name and a run, depending on the party. The ticket for runs doesn't say which they are.
+- Should `ad`, `ca`, `cas`, `do` and `sa` ask? On Wednesday `ad` could be Ada cut short, or Ada and the dog. Taking the run would break rule 9, and taking the name would break rule 13, so the game asks and nothing moves.
+- Is `dog` always the dog? With Omar and the gymbag in the party, it's also three first letters. I took a full name never to be a run, since the hints and the briefing print it. `god` names all three.
 
 ## Rules that must always hold
 1. Everyone and everything is in exactly one place. A crossing takes those I chose to the other bank, and nobody else.
@@ -12,10 +14,11 @@ None.
 6. A crossing is refused only if it breaks a rule. The refusal names those who make it impossible, and nothing moves.
 7. Every weekday and every dealt puzzle can be finished, and I can never beat the commute that the program calls a puzzle's best.
 8. Going to another puzzle and back changes nothing in any puzzle's commute, and nothing that I do in one puzzle changes another's.
-9. A word that could mean two riders never moves the raft.
+9. A word that could mean two riders never moves the raft. A run leaves no such doubt, unless it's also a name cut short.
 10. A well-formed plan is accepted exactly when it can be finished.
 11. No plan or deal, accepted or refused, changes any puzzle's commute.
 12. Every answer comes within two seconds on any plan, even the whole cast with every landing at 15.
+13. When a run makes a crossing, it's the very crossing that the same letters would make with spaces between them.
 
 ## Other rules that a player would notice
 - A thing has its owner's landing. It has arrived once it's ashore on the office bank in time, however far upstream, and nobody has to collect it.
@@ -29,14 +32,16 @@ None.
 - No crossing can be made once everyone is across.
 - Riders' names may be in any case, cut short or repeated, so "a" is always Ada. Commas, "and" and "the" are ignored. "Bicycle" means the bike, and like a day's name has to be typed in full.
 - "Briefcase" has to be typed in full too, and means the briefcase in today's party if there's just one. If there's none, the word is unknown. If there are both, whichever banks they're on and even after the finish, nothing moves, and the game says to type case or satchel.
-- If several words on a line are unknown or unclear, the first of them decides the answer.
+- A run is a word of two or more first letters of today's party, in any order or case, with no letter twice, that isn't a rider's full name. It gets the answer that its letters would with spaces between them, and may share a line with names and other runs. Any other word that means nothing is quoted whole as unknown. Commands don't run together.
+- A run that's also a name cut short doesn't move the raft if the two readings of the line would take different riders. Where the run would have crossed, the game gives both meanings of the first such word, and how to type each. Otherwise it's answered like any run, so `ada ca` crosses, and `omar ca` is too much for Monday's raft.
+- If several words on a line are unknown or an unclear "briefcase", the first of them decides the answer. They come before any question about a run.
 - `u`, `m`, `w`, `h`, `n`, `q` and `?` are short for undo, map, who, hint, next, quit and help.
 - I can go to any day at any time, and am not asked first. Each day keeps its own commute until the program ends, whether it's under way, stuck or finished. Crossings, `undo`, `restart`, `hint` and `best` act only on the puzzle that I'm on.
 - `next` or a day's name prints that day's briefing, and then what `map` would. So does naming the day that I'm on. `next` on Friday or Saturday goes nowhere, and says to type deal or a day's name. Once either is finished, its prompt offers `deal`.
 - When I leave for another day with a commute that has a crossing and isn't finished, the answer begins by saying that it's kept, and how to go back. Between two different Saturday puzzles, it gives the plan of the one that I left.
 - Each Saturday puzzle keeps its own commute, apart from any weekday's, even one with the same party. The same spaces, party and landings bring it back, however typed or dealt.
 - `saturday` goes to the puzzle that was last planned or dealt, and before there's one it says so. `plan`, `deal` and `saturday` are typed in full, and `--day` takes only a weekday.
-- A plan's words are read as in a crossing, but from the whole cast, so "briefcase" is always unclear there. A number is plain digits, and may begin with zeros. Commas, "and" and "the" are ignored after `deal` too.
+- A plan's words are read as in a crossing, but with no runs, so `ad` is Ada, and from the whole cast, so "briefcase" is always unclear there. A number is plain digits, and may begin with zeros. Commas, "and" and "the" are ignored after `deal` too.
 - A refused plan gets the first of these that applies: it has no commuter, or something is missing, extra, unknown, unclear or out of range; the line's first repeat; its first thing without an owner; it can't be finished.
 - Saturday's briefing ends with its plan, in full lowercase names. That and the table go in the order ada, case, bike, omar, gymbag, dog, priya, lunch, zeke, satchel.
 - `deal` prints the puzzle's number, and then just what typing its plan would. Alone, it takes the number after the last one dealt, and 1 at first or after 300. A plan or a refused deal doesn't change which that is.
