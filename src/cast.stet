@@ -23,6 +23,8 @@ pub fn Piece.is_commuter(self) -> Bool { @role is :commuter(_) }
 
 pub fn Piece.can_paddle(self) -> Bool { @stroke > 0 }
 
+pub fn Piece.first_letter(self) -> u8 { @name[0] }
+
 // Returns whether a lowercase word that the player typed could mean this piece.
 pub fn Piece.is_called(self, word: Str) -> Bool {
   @name.starts_with(word)

@@ -43,7 +43,7 @@ table keyword(word: Str) -> Command? {
 }
 
 // A line is a keyword, a day, a plan, a deal, or the names of some of the party, each of which may
-// be cut short.
+// be cut short. First letters may be run together.
 pub fn parse(line: Str, party: [Piece]) -> Command {
   // A word that could mean two riders never makes a crossing.
   claim if result is :cross(_) {
@@ -65,13 +65,36 @@ pub fn parse(line: Str, party: [Piece]) -> Command {
     return :deal(deal_number(words[1..]) else return :flawed_deal)
   }
 
+  crossing(words, party)
+}
+
+fn crossing(words: [Str], party: [Piece]) -> Command {
   var riders = List<Piece>()
   for word in words {
     if party.count(piece => piece.is_called(word)) > 1 { return :unclear }
-    riders.push(party.first_where(piece => piece.is_called(word)) else return :unknown(word))
+    if party.first_where(piece => piece.is_called(word)) is some(piece) {
+      riders.push(piece)
+    } else {
+      riders.append(run_of(word, party) else return :unknown(word))
+    }
   }
 
   :cross(Load(riders))
+}
+
+// Returns the riders of a run, which is two or more of the party's first letters with none twice.
+// A full name is never a run, or "dog" would bring Omar and the gymbag too.
+fn run_of(word: Str, party: [Piece]) -> List<Piece>? {
+  if word.size < 2 or party.any(piece => piece.name == word) { return none }
+
+  var riders = List<Piece>()
+  for letter in word.bytes {
+    rider = try party.first_where(piece => piece.first_letter() == letter)
+    if riders.has(rider) { return none }
+    riders.push(rider)
+  }
+
+  riders
 }
 
 fn deal_number(words: [Str]) -> deals.Number? {

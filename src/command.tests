@@ -59,7 +59,8 @@ test "plan and saturday are typed in full, and plan begins its line" {
   expect parse("plan", Piece.all) == :flawed_plan(:malformed)
   expect parse("satur", Piece.all) == :unknown("satur")
   expect parse("saturday ada", Piece.all) == :unknown("saturday")
-  expect parse("pla 2 a 1", Piece.all) == :unknown("pla")
+  expect parse("pla 2 a 1", [:ada, :priya]) == :unknown("pla")
+  expect parse("pla 2 a 1", Piece.all) == :unknown("2")  // With the lunch, "pla" is a run.
   expect parse("ada plan", Piece.all) == :unknown("plan")
 }
 
@@ -74,4 +75,21 @@ test "deal is typed in full, alone or with a puzzle's number" {
 test "anything else after deal is a flaw" {
   rest = each("0", "301", "+1", "-1", "1.0", "dog", "1 2", "1,2", "99999999999999999999999")
   expect parse("deal {rest}", Piece.all) == :flawed_deal
+}
+
+test "a run names all of its riders, in any order and either case" {
+  expect parse(each("ap", "pa", "AP", "pA", "ap pa ada"), Piece.all) == :cross(Load([:ada, :priya]))
+  expect parse("Omar, pl and d", Piece.all) == :cross(Load([:omar, :priya, :lunch, :dog]))
+  expect parse("god", Piece.all) == :cross(Load([:omar, :gymbag, :dog]))
+  expect parse("dblgsczpoa", Piece.all) == :cross(Load(Piece.all))
+}
+
+test "a word with a letter that's repeated or nobody's isn't a run, and is quoted whole" {
+  word = each("ax", "az", "aa", "apa", "adap", "a-p", "um", "aé", "aopca")
+  expect parse(each("{word}", "ap {word}"), [:ada, :omar, :priya, :case]) == :unknown(word)
+}
+
+test "a plan has no runs" {
+  expect parse(each("plan 3 ada 7 cb", "plan 3 ao 7"), Piece.all) == :flawed_plan(:malformed)
+  expect parse("plan 3 ad 7 ca o 5 do", Piece.all) == parse("plan 3 a 7 c o 5 d", Piece.all)
 }

@@ -69,6 +69,50 @@ test "with two briefcases, the word moves nothing, whichever banks they're on" {
   expect game.route == before
 }
 
+test "runs get the answers that their letters would, when made, refused or after the finish" {
+  (day, runs, spaced, ending) = each<(Day, Str, Str, Str)>(
+    (:monday, "ac; a; ap; a; oa; po", "a c; a; a p; a; o a; p o", "Everyone is across already."),
+    (
+      :friday,
+      "AZSG; a; bPa; a; ac; p; Omar, pl and d",
+      "a z s g; a; b p a; a; a c; p; o p l d",
+      "A perfect commute",
+    ),
+    (
+      :monday,
+      "ap ax; ap pa ada; undo",
+      "ax; a p; undo",
+      "Took back the crossing of Ada and Priya.",
+    ),
+    (:tuesday, "dl; opd; op; dp; po", "d l; o p d; o p; d p; p o", "Omar isn't on the office bank"),
+    (
+      :monday,
+      "tuesday; pd; monday; ao briefcase; thursday; ap briefcase; zpa",
+      "tuesday; p d; monday; a o c; thursday; briefcase; z p a",
+      "Ada paddles Priya and Zeke across",
+    ),
+    (
+      :monday,
+      "plan 5 a 9 c b z 4 s; zsba; undo; ac zb",
+      "plan 5 a 9 c b z 4 s; z s b a; undo; a c z b",
+      "Ada paddles Zeke, the case and the bike across",
+    ),
+  )
+  var game = Game(day), twin = Game(day), answer = ""
+  for index, line in runs.split(';').list() {
+    answer = game.play(line)
+    expect answer == twin.play(spaced.split(';').list()[index]) and game == twin
+  }
+
+  expect answer.contains(ending)
+}
+
+test "a run takes its letters from today's party" {
+  expect play(:monday, "pd").starts_with("No rider is called \"pd\". Today there's Ada, Omar,")
+  expect play(:monday, "plan 5 a 9 c b z 4 s; ap")
+    .starts_with("No rider is called \"ap\". Today there's Ada, Zeke,")
+}
+
 expect not play(:monday, "\u{1b}[2j").contains("\u{1b}")
 
 test "any line gets an answer, unless it quits" (line: Text) {
