@@ -25,6 +25,7 @@ pub type Command =
   | blank
   | unknown(word: Text)
   | unclear  // A word could mean two riders. The only such word is "briefcase".
+  | doubtful(Load, run: List<Piece>)  // The load would differ if this run were a name cut short.
 
 // No short form here may be the start of a piece's name.
 table keyword(word: Str) -> Command? {
@@ -69,17 +70,22 @@ pub fn parse(line: Str, party: [Piece]) -> Command {
 }
 
 fn crossing(words: [Str], party: [Piece]) -> Command {
-  var riders = List<Piece>()
+  var riders = List<Piece>(), overlaps = List<List<Piece>>()  // These runs are also names.
   for word in words {
     if party.count(piece => piece.is_called(word)) > 1 { return :unclear }
     if party.first_where(piece => piece.is_called(word)) is some(piece) {
       riders.push(piece)
+      if run_of(word, party) is some(run) { overlaps.push(run) }
     } else {
       riders.append(run_of(word, party) else return :unknown(word))
     }
   }
 
-  :cross(Load(riders))
+  sure = Load(riders)
+  doubt =
+    overlaps.first_where(run => run.any(piece => not sure.has(piece))) else return :cross(sure)
+  for run in overlaps { riders.extend(run) }
+  :doubtful(Load(riders), doubt)
 }
 
 // Returns the riders of a run, which is two or more of the party's first letters with none twice.

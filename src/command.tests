@@ -22,11 +22,39 @@ test "each command is known by its name, and by its short form" {
   for word in words.words() { expect parse(word, Piece.all) == command }
 }
 
-test "every start of a name means that piece, and no other" {
+// Each word that's both a name cut short and a run, with the run's riders.
+const overlaps: Map<Text, List<Piece>> = Map.of_pairs<Text, List<Piece>>([
+  ("ad", [:ada, :dog]),
+  ("ca", [:case, :ada]),
+  ("cas", [:case, :ada, :satchel]),
+  ("do", [:dog, :omar]),
+  ("sa", [:satchel, :ada]),
+])
+
+test "every start of a name means that piece and no other, unless it's a run too" {
   piece = each(Piece.all)
   for size in 1..=piece.label.size {
-    expect parse(piece.label[..size], Piece.all) == :cross(Load([piece]))
+    word = piece.label[..size]
+    if overlaps.get(word.lower_ascii()) is some(run) {
+      expect parse(word, Piece.all) == :doubtful(Load(run), run)
+      expect parse(word, Piece.all.filter(other => other != run[run.size - 1]))
+        == :cross(Load([piece]))
+    } else {
+      expect parse(word, Piece.all) == :cross(Load([piece]))
+    }
   }
+}
+
+test "there's no doubt if the line takes the same riders either way" {
+  expect parse(each("ada ca", "ca a", "ca ac"), Piece.all) == :cross(Load([:ada, :case]))
+  expect parse("ad do omar", Piece.all) == :cross(Load([:ada, :omar, :dog]))
+}
+
+test "the first word in doubt is asked about, once every word is known" {
+  expect parse("a ca do sa", Piece.all)
+    == :doubtful(Load([:ada, :case, :dog, :omar, :satchel]), [:dog, :omar])
+  expect parse("ad zzz", Piece.all) == :unknown("zzz")
+  expect parse("ad briefcase", Piece.all) == :unclear
 }
 
 test "briefcase names the party's briefcase, if there's just one" {

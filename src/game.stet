@@ -62,6 +62,7 @@ pub fn Game.respond(edit self, line: Str) -> List<Text> {
 
   match command.parse(line, @party()) {
     :cross(load) => @cross(load)
+    :doubtful(load, run) => @answer_in_doubt(load, run)
     :undo => @undo()
     :restart => {
       @route = Route(@puzzle.start())
@@ -160,6 +161,13 @@ fn Game.cross(edit self, load: Load) -> List<Text> {
   }
 
   wrapped(wording.crossing(load, @route.now().raft.bank)) + @scene()
+}
+
+// A run that could be a name is refused like any other, but the player is asked before it crosses.
+fn Game.answer_in_doubt(self, load: Load, run: [Piece]) -> List<Text> {
+  var trial = Game { puzzle: @puzzle, route: @route }
+  answer = trial.cross(load)
+  if trial.route == @route { answer } else { wrapped(wording.name_or_run(run)) + @prompt() }
 }
 
 fn Game.hint(self) -> List<Text> {

@@ -113,6 +113,40 @@ test "a run takes its letters from today's party" {
     .starts_with("No rider is called \"ap\". Today there's Ada, Zeke,")
 }
 
+test "a run that could be a name cut short is asked about, and moves nothing" {
+  (before, line, question) = each<(Str, Str, Str)>(
+    ("wednesday", "AD", `"ad" could mean Ada, or Ada and the dog. Type "ada" or "a d".`),
+    ("monday", "ca", `"ca" could mean the case, or the case and Ada. Type "case" or "c a".`),
+    ("tuesday", "do", `"do" could mean the dog, or the dog and Omar. Type "dog" or "d o".`),
+    (
+      "thursday",
+      "z sa",
+      `"sa" could mean the satchel, or the satchel and Ada. Type "satchel" or "s a".`,
+    ),
+    (
+      "thursday",
+      "ada cas",
+      `"cas" could mean the case, or the case, Ada and the satchel. Type "case" or "c a s".`,
+    ),
+  )
+  var game = Game(:monday)
+  prompt = game.play("{before};")
+  unmoved = game
+  expect flowed(game.respond(line)) == "{question} {prompt}"
+  expect game == unmoved
+}
+
+test "such a run gets its letters' answer if it's refused, or comes after the finish" {
+  expect play(:monday, "omar ca") == play(:monday, "omar c a")
+  expect play(:wednesday, "a z g; ad") == play(:wednesday, "a z g; a d")
+  expect play(:monday, "ap; a; ac; a; ao; ca").starts_with("Everyone is across already.")
+}
+
+test "dog is just the dog, even on a day with Omar and the gymbag" {
+  expect play(:wednesday, "omar dog") == play(:wednesday, "o d")
+  expect play(:wednesday, "god") == play(:wednesday, "o g d")
+}
+
 expect not play(:monday, "\u{1b}[2j").contains("\u{1b}")
 
 test "any line gets an answer, unless it quits" (line: Text) {
