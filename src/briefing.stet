@@ -18,6 +18,7 @@ pub fn welcome() -> List<Text> { introduction.lines().map(line => copy line) }
 
 const rules: List<Text> = [
   "Name the riders, or their first letters. They have to be on the raft's bank and fit on it, and one has to paddle. The strongest does.",
+  "First letters can be run together in any order, each once, so \"ap\" is Ada and Priya. A full name is always that name. If a run could be a name cut short, such as \"ad\", you're asked which before the raft moves.",
   "The raft drifts the load's weight divided by the paddler's kg a block, rounded up. It never goes back upstream.",
   "On the map, [A] is Ada's landing and ^ marks the blocks that she can walk back from. She and her things have to be ashore on the office bank by the last of them.",
   "Some pairs can't share the raft or a bank, however far apart, without their minder.",

@@ -239,6 +239,7 @@ test "undo and restart leave the other days alone" {
 }
 
 expect play(:monday, "help").contains("Each day keeps its commute")
+expect flowed(briefing.help()).contains(`run together in any order, each once, so "ap" is Ada and`)
 
 test "help lists Saturday's commands" {
   command = each("plan", "deal", "saturday")
