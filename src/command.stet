@@ -53,6 +53,9 @@ pub fn parse(line: Str, party: [Piece]) -> Command {
     }
   }
 
+  // Every crossing comes from `crossing`, so its claims hold for the line.
+  claim if result is :cross(_) { identical(result, crossing(words_of(tidied(line)), party)) }
+
   tidy = tidied(line)
   words = words_of(tidy)
   if words.is_empty() { return :blank }
@@ -70,8 +73,27 @@ pub fn parse(line: Str, party: [Piece]) -> Command {
 }
 
 fn crossing(words: [Str], party: [Piece]) -> Command {
+  // A crossing takes just those whom its words name, and a run names them by its letters.
+  claim if result is :cross(load) {
+    every piece: Piece { load.has(piece) == is_named(piece, words, party) }
+  }
+
+  // No crossing is made if reading a run as a name would leave one of its riders behind.
+  claim if result is :cross(load) {
+    every piece: Piece {
+      if load.has(piece) { is_surely_named(piece, words, party) }
+    }
+  }
+
   var riders = List<Piece>(), overlaps = List<List<Piece>>()  // These runs are also names.
-  for word in words {
+  for at, word in words {
+    invariant every piece: Piece {
+      (riders.has(piece) or overlaps.any(run => run.has(piece)))
+        == is_named(piece, words[..at], party)
+    }
+
+    invariant every piece in riders { is_surely_named(piece, words[..at], party) }
+
     if party.count(piece => piece.is_called(word)) > 1 { return :unclear }
     if party.first_where(piece => piece.is_called(word)) is some(piece) {
       riders.push(piece)
@@ -91,6 +113,13 @@ fn crossing(words: [Str], party: [Piece]) -> Command {
 // Returns the riders of a run, which is two or more of the party's first letters with none twice.
 // A full name is never a run, or "dog" would bring Omar and the gymbag too.
 fn run_of(word: Str, party: [Piece]) -> List<Piece>? {
+  claim (result is not none) == is_run(word, party)
+  claim if result is some(run) {
+    every piece: Piece {
+      run.has(piece) == (party.has(piece) and word.bytes.has(piece.first_letter()))
+    }
+  }
+
   if word.size < 2 or party.any(piece => piece.name == word) { return none }
 
   var riders = List<Piece>()
@@ -101,6 +130,37 @@ fn run_of(word: Str, party: [Piece]) -> List<Piece>? {
   }
 
   riders
+}
+
+spec fn is_run(word: Str, party: [Piece]) -> Bool {
+  word.size >= 2
+    and (every piece in party { piece.name != word })
+    and (every letter in word.bytes {
+      any piece in party { piece.first_letter() == letter }
+    })
+    and every i in 0..word.size, j in 0..i { word[i] != word[j] }
+}
+
+spec fn is_named(piece: Piece, words: [Str], party: [Piece]) -> Bool {
+  party.has(piece) and any word in words {
+    if is_run(word, party) { word.bytes.has(piece.first_letter()) } else { piece.is_called(word) }
+  }
+}
+
+// Here a word is only read as a run if it's nobody's name.
+spec fn is_surely_named(piece: Piece, words: [Str], party: [Piece]) -> Bool {
+  any word in words {
+    piece.is_called(word)
+      or (word.bytes.has(piece.first_letter())
+        and every other in party { not other.is_called(word) })
+  }
+}
+
+// A letter on its own names just the rider whom it names in a run.
+pub proof fn a_letter_alone_names_the_same_rider(word: Str, piece: Piece) {
+  require word.size == 1
+
+  claim piece.is_called(word) == word.bytes.has(piece.first_letter())
 }
 
 fn deal_number(words: [Str]) -> deals.Number? {
