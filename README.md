@@ -86,6 +86,7 @@ Most of these tests use a separate, plain model of the rules, in src/model.tests
 - That commands do the right thing to the puzzle's route. Generated sittings mix crossings, undo, restart, plans, deals and changes of day, against a stack of positions for each puzzle. They also check what's printed on going to a puzzle, and when it says that a commute is kept.
 - The picture. The travelers, the raft, its wake and the landings are checked in every position.
 - Reading commands and riders' names, including "briefcase", the briefing and the listing of the best route, by examples.
+- That runs are understood. Every group of the cast is typed in generated orders, together and apart. The answers to runs, and the question about one that could be a name, are checked by examples.
 - Reading a plan, and which flaw is named, by examples. Generated parties have to make the same plan in any order, and read back from the line that's shared.
 
 ## What's checked as it runs

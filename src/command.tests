@@ -1,3 +1,5 @@
+import random
+
 expect parse("Ada, the DOG and  bicycle", Piece.all) == :cross(Load([:ada, :dog, :bike]))
 expect parse("om gym", Piece.all) == :cross(Load([:omar, :gymbag]))
 expect parse("ada ada", Piece.all) == :cross(Load([:ada]))
@@ -42,6 +44,29 @@ test "every start of a name means that piece and no other, unless it's a run too
     } else {
       expect parse(word, Piece.all) == :cross(Load([piece]))
     }
+  }
+}
+
+test "every group's letters mean the same together as apart, in any order" (seed: u8) {
+  var rng = random.new(seed)
+  for bits in 1..1 << Piece.all.size {
+    var group = Piece.all.filter(piece => (bits >> Int(piece)) % 2 == 1)
+    rng.shuffle(edit group)
+    letters = group.map(piece => "{piece.label[..1]}")
+    word = letters.join("").lower_ascii()
+    spaced = parse(letters.join(" "), group)
+    expect spaced == :cross(Load(group))
+
+    expected = if word == "dog" {
+      Command.cross(Load([:dog]))
+    } else if overlaps.has(word) {
+      :doubtful(Load(group), group)
+    } else {
+      spaced
+    }
+
+    expect parse(letters.join(""), group) == expected
+    expect parse(letters.join(""), Piece.all) == expected
   }
 }
 

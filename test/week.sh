@@ -27,6 +27,13 @@ grep -q 'Ada paddles across alone' out
 grep -q 'There are two briefcases today' out
 test "$(grep -c '^Crossing 2' out)" = 0
 
+# So does a megabyte of runs that could be names, while one of plain runs crosses.
+{ yes ca | head -n 330000 | tr '\n' ' '; echo; } | "$PROGRAM" > out
+grep -q '"ca" could mean the case' out
+test "$(grep -c '^Crossing 2' out)" = 0
+{ yes azsg | head -n 200000 | tr '\n' ' '; echo; } | "$PROGRAM" --day friday > out
+grep -q 'Ada paddles Zeke, the satchel and the gymbag across' out
+
 # All five days can be under way at once, and each is finished from where it was left.
 tr ';' '\n' > moves <<'END'
 a p; next; p d; next; a z g; next; a p z; next; a p z s; monday
