@@ -68,7 +68,7 @@ These hold for any line that's typed.
 - Only a line that's read as `next`, a day's name, `saturday`, a plan or a deal changes the puzzle, and never to one that wasn't asked for. `next` goes to the next weekday, or stays put if there's none. Which puzzle is the latest, and which number is dealt next, are only tested.
 - A well-formed plan is accepted just when the solver finds a finish, and otherwise nothing changes. That the solver never misses a finish is only tested.
 - A line with a word that could mean two of the party is never read as a crossing, so it moves nothing. Splitting a line into words, and which riders a word can mean, are only tested.
-- A crossing takes just the riders whom its line names, and a run names just those whom its letters would name one at a time. That every run is understood, and that it's refused as its letters would be, are only tested.
+- A crossing takes just the riders whom its line names, and a run names just those whom its letters would name one at a time. That runs are understood, and that it's refused as its letters would be, are only tested.
 - A run that's also a name cut short makes no crossing if reading it as the name would leave one of the riders behind.
 
 The proofs of the rules run from a load to the next position or a list of reasons, and no proof covers what's printed. They take the tables in src/cast.stet as given, along with who counts as a commuter or a paddler. They cover the calls that return, so they don't rule out a panic.
