@@ -46,37 +46,43 @@ Saturday has a weekday's rules and commands, and a puzzle that you choose. These
 The briefing ends with the puzzle's plan, for you to share. Each Saturday puzzle keeps its own commute, and the same spaces, party and landings bring it back, however they're typed or dealt.
 
 ## What's proved
-These hold for any party from the cast, any raft and any landings.
-- A commute starts with all who are on the tickets and nobody else, beside the raft and bound for their ticket's landing. It always starts, unless someone is listed twice, a landing is upstream of the start, or a pair has come without its minder.
+The rules of the river are proved for any party from the cast, any raft and any landings.
+- A commute starts with the whole party and nobody else, beside the raft and bound for the landings that they were given. It always starts, unless someone is listed twice, a landing is upstream of the start, or a pair has come without its minder.
 - Everyone and everything is in exactly one place. A crossing takes its riders from the raft's bank to the other, and nobody else changes banks.
 - A load's weight and spaces are those of its riders added up, with each counted once.
 - The raft never leaves over its capacity, or without a paddler.
 - The drift depends only on the load and its paddler. It's at least a block, and with the same paddler a heavier load never drifts less.
 - No pair is ever left without its minder, on a bank or on the raft.
-- Nobody lands farther below their landing than they can walk, and the raft never drifts past that block while they wait on the home bank. A thing goes by its owner's walk.
+- Nobody lands farther below their landing than they can walk, and the raft never drifts past that block while they wait on the home bank. A thing may be as far below as its owner can walk.
 - Nothing is loaded unless a rider can walk to it.
 - Every commuter on the home bank keeps level with the raft. A thing there follows just when one of them can walk to it, and nothing else that stays ashore moves.
-- A crossing is refused exactly when it breaks one of the rules above, and then nothing moves.
-- A crossing is judged in three stages: who's on the raft's bank, the load itself, and where it would leave everyone. A refusal has every reason from the first stage that fails, and no others. Each is true of those it names, and of the bank, block or capacity that it gives.
-- A commute is finished exactly when everyone and everything is on the office bank. That doesn't mean that anyone can walk back to a thing that landed far upstream.
-- A route holds the loads that it was given, and each of its crossings follows by the rules from the one before. That goes for the solver's routes too.
+- Until the finish, a crossing is refused exactly when it breaks one of the rules above, and then nothing moves.
+- A crossing is judged in three stages: who's on the raft's bank, the load itself, and where it would leave everyone. A refusal has every reason from the first stage that fails, and no others. Each reason is true, and names the right people and things.
+- A commute is finished exactly when everyone and everything is on the office bank, even if a thing landed too far upstream for anyone to collect.
+- Each crossing in a route, yours or the program's, follows by the rules from the one before.
 - Undoing a crossing puts everything back.
 
-These hold for any line that's typed.
-- Nothing that's typed in one puzzle changes another's commute.
-- Only a line that's read as a crossing, `undo` or `restart` changes the commute of the puzzle that you're on. So going to another puzzle and back changes nothing, and no plan or deal, accepted or refused, changes any commute.
-- Only a line that's read as `next`, a day's name, `saturday`, a plan or a deal changes the puzzle, and never to one that wasn't asked for. `next` goes to the next weekday, or stays put if there's none. Which puzzle is the latest, and which number is dealt next, are only tested.
-- A well-formed plan is accepted just when the solver finds a finish, and otherwise nothing changes. That the solver never misses a finish is only tested.
-- A line with a word that could mean two of the party is never read as a crossing, so it moves nothing. Splitting a line into words, and which riders a word can mean, are only tested.
-- A crossing takes just the riders whom its line names, and a run names just those whom its letters would name one at a time. That runs are understood, and that it's refused as its letters would be, are only tested.
-- A run that's also a name cut short makes no crossing if reading it as the name would leave one of the riders behind.
+These are proved for any line that you type.
+- Nothing that you type in one puzzle changes another's commute.
+- Only a crossing, `undo` or `restart` changes the commute that you're on. So going to another puzzle and back changes nothing, and no plan or deal, accepted or refused, changes any commute.
+- Only `next`, a day's name, `saturday`, a plan or a deal changes the puzzle. Which puzzle `next`, `saturday` or `deal` picks is only tested.
+- A well-formed plan is accepted just when the program's search finds a way to finish, and otherwise nothing changes. That the search never misses one is only tested.
+- A line with a word that could mean two of the party moves nothing.
+- When a line is read as a crossing, its riders are just those whom it names. A run names the same riders as its letters would one at a time. That a run is understood at all, and is refused as its letters would be, is only tested.
+- A run that's also a name cut short moves nothing, if reading it as the name would leave one of the riders behind.
 
-The proofs of the rules run from a load to the next position or a list of reasons, and no proof covers what's printed. They take the tables in src/cast.stet as given, along with who counts as a commuter or a paddler. They cover the calls that return, so they don't rule out a panic.
+The proofs leave out the following, which are only tested.
+- Reading a line: splitting it into words, which command or plan it is, and who in today's party each word can mean.
+- Carrying it out: that the game sends the very riders that it read, and that `undo` and `restart` take back the right crossings.
+- Everything that's printed.
+- The facts in src/cast.stet, such as the weights and who can paddle, and that each thing is given its owner's landing.
+
+They also don't rule out a panic, which would stop the program.
 
 ## What's only tested
 Most of these tests use a separate, plain model of the rules, in src/model.tests. It has its own copy of the cast's numbers, and lists every position that the five weekdays can reach. Those are what "every position" means below.
 - The cast's numbers and clashes. In every position, every group on the raft's bank has to cross as it does in the model, or be refused for the same reasons, each given once.
-- That each thing is on its owner's ticket, and that no crossing is made after the finish.
+- That each thing has its owner's landing, and that no crossing is made after the finish.
 - That each weekday can be finished, and that the program's best can't be beaten. From every position, the solver is compared with an exhaustive search of the model.
 - That a plan is accepted exactly when it can be finished, and that its best can't be beaten. On generated parties, an accepted plan's best route is played in the model. Refusals and best scores are compared with the model's search wherever that takes at most 100,000 positions. Beyond that, ten of the largest parties have their scores written out, and generated walks check that the solver's shortcut underrates no crossing.
 - All 300 deals: that they differ, their parties, that the model can play each one's best route, how many crossings that takes, and that half of the first crossings lose. The last two rely on the solver.
