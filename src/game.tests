@@ -147,6 +147,19 @@ test "dog is just the dog, even on a day with Omar and the gymbag" {
   expect play(:wednesday, "god") == play(:wednesday, "o g d")
 }
 
+test "bag and bags are unknown words, even where their letters could cross" {
+  (before, line, word) = each<(Str, Str, Str)>(
+    ("plan 5 ada 15 bike omar 15 gymbag", "omar bag", "bag"),
+    ("friday", "ada bag", "bag"),
+    ("friday", "priya BAGS", "bags"),
+  )
+  var game = Game(:monday)
+  _ = game.play(before)
+  unmoved = game
+  expect game.play(line).starts_with("No rider is called \"{word}\". Today there's Ada, Omar,")
+  expect game == unmoved
+}
+
 expect not play(:monday, "\u{1b}[2j").contains("\u{1b}")
 
 test "any line gets an answer, unless it quits" (line: Text) {
