@@ -47,10 +47,16 @@ test "every start of a name means that piece and no other, unless it's a run too
   }
 }
 
+// Lists every group of the cast that isn't empty.
+fn groups() -> List<List<Piece>> {
+  List.filled_by((1 << Piece.all.size) - 1, index => {
+    Piece.all.filter(piece => ((index + 1) >> Int(piece)) % 2 == 1)
+  })
+}
+
 test "every group's letters mean the same together as apart, in any order" (seed: u8) {
-  var rng = random.new(seed)
-  for bits in 1..1 << Piece.all.size {
-    var group = Piece.all.filter(piece => (bits >> Int(piece)) % 2 == 1)
+  var rng = random.new(seed), shuffled = groups()
+  for edit group in shuffled {
     rng.shuffle(edit group)
     letters = group.map(piece => "{piece.label[..1]}")
     word = letters.join("").lower_ascii()
@@ -146,6 +152,18 @@ test "pla is a run, unless a number follows it as in a plan" {
   expect parse("pla zzz", Piece.all) == :unknown("zzz")
   expect parse(each("pl 2", "alp 2", "o pla 2"), Piece.all) == :unknown("2")
   expect parse("pla 2 a 1", [:ada, :priya]) == :unknown("pla")
+}
+
+test "no word that the briefing uses for a thing is taken for other riders, in any party" {
+  thing = each(Piece.all)
+
+  // A letter on its own, as in "a dry bag", is always a first letter.
+  for word in thing.noun.words().filter(word => word.size > 1) {
+    for party in groups().filter(party => party.has(thing)) {
+      typed = parse(word, party)
+      expect typed is :unknown(_) | :unclear or typed == :cross(Load([thing]))
+    }
+  }
 }
 
 test "a plan has no runs" {
