@@ -34,7 +34,7 @@ Which word should `pla 2 a 1` quote on Friday? The ticket makes `pla` a run, whi
 - No crossing can be made once everyone is across.
 - Riders' names may be in any case, cut short or repeated, so "a" is always Ada. Commas, "and" and "the" are ignored. "Bicycle" means the bike, and like a day's name has to be typed in full.
 - "Briefcase" has to be typed in full too, and means the briefcase in today's party if there's just one. If there's none, the word is unknown. If there are both, whichever banks they're on and even after the finish, nothing moves, and the game says to type case or satchel.
-- A run is a word of two or more first letters of today's party, in any order or case, with no letter twice, that isn't a rider's full name. It gets the answer that its letters would with spaces between them, and may share a line with names and other runs. Any other word that means nothing is quoted whole as unknown. Commands don't run together.
+- A run is a word of two or more first letters of today's party, in any order or case, with no letter twice, that isn't a rider's full name, `bag` or `bags`. It gets the answer that its letters would with spaces between them, and may share a line with names and other runs. Any other word that means nothing is quoted whole as unknown. Commands don't run together.
 - A line that begins with `pla` and a number is a mistyped plan, so it quotes "pla" as unknown even where that could be a run.
 - A run that's also a name cut short doesn't move the raft if the two readings of the line would take different riders. Where the run would have crossed, the game gives both meanings of the first such word, and how to type each. Otherwise it's answered like any run, so `ada ca` crosses, and `omar ca` is too much for Monday's raft.
 - If several words on a line are unknown or an unclear "briefcase", the first of them decides the answer. They come before any question about a run.

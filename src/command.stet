@@ -116,7 +116,8 @@ fn crossing(words: [Str], party: [Piece]) -> Command {
 }
 
 // Returns the riders of a run, which is two or more of the party's first letters with none twice.
-// A full name is never a run, or "dog" would bring Omar and the gymbag too.
+// A full name is never a run, or "dog" would bring Omar and the gymbag too. Nor is "bag" or
+// "bags", since the briefing speaks of dry bags.
 fn run_of(word: Str, party: [Piece]) -> List<Piece>? {
   claim (result is not none) == is_run(word, party)
   claim if result is some(run) {
@@ -126,6 +127,7 @@ fn run_of(word: Str, party: [Piece]) -> List<Piece>? {
   }
 
   if word.size < 2 or party.any(piece => piece.name == word) { return none }
+  if word == "bag" or word == "bags" { return none }
 
   var riders = List<Piece>()
   for letter in word.bytes {
@@ -139,6 +141,8 @@ fn run_of(word: Str, party: [Piece]) -> List<Piece>? {
 
 spec fn is_run(word: Str, party: [Piece]) -> Bool {
   word.size >= 2
+    and word != "bag"
+    and word != "bags"
     and (every piece in party { piece.name != word })
     and (every letter in word.bytes {
       any piece in party { piece.first_letter() == letter }

@@ -65,6 +65,8 @@ test "every group's letters mean the same together as apart, in any order" (seed
 
     expected = if word == "dog" {
       Command.cross(Load([:dog]))
+    } else if word == "bag" or word == "bags" {
+      :unknown(word)
     } else if overlaps.has(word) {
       :doubtful(Load(group), group)
     } else {
@@ -140,6 +142,12 @@ test "a run names all of its riders, in any order and either case" {
   expect parse("Omar, pl and d", Piece.all) == :cross(Load([:omar, :priya, :lunch, :dog]))
   expect parse("god", Piece.all) == :cross(Load([:omar, :gymbag, :dog]))
   expect parse("dblgsczpoa", Piece.all) == :cross(Load(Piece.all))
+}
+
+test "any other run stays one, even if it spells a word or has bag in it" {
+  word = each("gab", "gabs", "sbag", "bagz", "bagso", "dogs", "glad", "pals")
+  spaced = word.bytes.map(letter => "{Char(letter)}").join(" ")
+  expect parse(word, Piece.all) is :cross(load) and parse(spaced, Piece.all) == :cross(load)
 }
 
 test "a word with a letter that's repeated or nobody's isn't a run, and is quoted whole" {
