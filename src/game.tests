@@ -136,6 +136,15 @@ test "a run that could be a name cut short is asked about, and moves nothing" {
   expect game == unmoved
 }
 
+test "the question about a run keeps the rest of the line" {
+  expect play(:wednesday, "ada do") == """
+    "do" could mean the dog, or the dog and Omar. Type one of these:
+      ada dog
+      ada omar dog
+    Crossing 1, from block 0 on the home bank, with 3 spaces. Who rides?
+    """
+}
+
 test "such a run gets its letters' answer if it's refused, or comes after the finish" {
   expect play(:monday, "omar ca") == play(:monday, "omar c a")
   expect play(:wednesday, "a z g; ad") == play(:wednesday, "a z g; a d")
