@@ -688,3 +688,60 @@ test "a sitting agrees with a plain stack of positions for each puzzle" (
     expect answer.ends_with(expected_prompt(puzzle, today.now, today.past.size))
   }
 }
+
+// One word of a line that names riders.
+type Word = full(Piece) | letter(Piece) | overlap(Overlap)
+type Words = List<Word> where it.size <= 5
+
+// Each word that's both a name cut short and a run, with the riders of either reading.
+table Overlap | cut_short: Piece | run: List<Piece> {
+  ad          | :ada             | [:ada, :dog]
+  ca          | :case            | [:case, :ada]
+  cas         | :case            | [:case, :ada, :satchel]
+  do          | :dog             | [:dog, :omar]
+  sa          | :satchel         | [:satchel, :ada]
+}
+
+// A line, and its riders in the cast's order when every overlap is a name, and when it's a run.
+data Readings { line: Text, as_names: List<Piece>, as_runs: List<Piece> }
+
+// Makes a line of those words whose riders are all in the party.
+fn Readings.new(words: [Word], party: [Piece]) -> Readings {
+  var line = "", names = List<Piece>(), runs = List<Piece>()
+  for word in words {
+    (typed, named, run): (Str, Piece, List<Piece>) = match word {
+      :full(piece) => (piece.label, piece, [piece])
+      :letter(piece) => (piece.name[..1], piece, [piece])
+      :overlap(overlap) => (overlap.name, overlap.cut_short, overlap.run)
+    }
+
+    if not run.all(piece => party.has(piece)) { continue }
+    line.add("{typed} ")
+    names.push(named)
+    runs.extend(run)
+  }
+
+  Readings {
+    line,
+    as_names: Piece.all.filter(piece => names.has(piece)),
+    as_runs: Piece.all.filter(piece => runs.has(piece)),
+  }
+}
+
+test "a question offers both readings of the whole line, and typing either sends its riders" (
+  day: Day,
+  words: Words,
+) {
+  var game = Game(day)
+  readings = Readings(words, game.party())
+  answer = game.respond(readings.line)
+  if not answer[0].contains("could mean") { return }
+
+  expect answer.size == 4 and answer[0].ends_with(". Type one of these:")
+  (offer, riders) = each((answer[1], readings.as_names), (answer[2], readings.as_runs))
+  expect offer == "  {riders.map(piece => piece.name).join(" ")}"
+
+  var twin = copy game
+  _ = twin.send(Model(day), riders)
+  expect not flowed(game.respond(offer)).contains("could mean") and game == twin
+}
