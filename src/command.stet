@@ -25,7 +25,11 @@ pub type Command =
   | blank
   | unknown(word: Text)
   | unclear  // A word could mean two riders. The only such word is "briefcase".
-  | doubtful(Load, run: List<Piece>)  // The load would differ if this run were a name cut short.
+  | doubtful(Doubt)
+
+// A line whose riders depend on whether some of its words are names cut short or runs. `run` is the
+// first of those words that makes a difference.
+pub data Doubt { run: List<Piece>, as_names: Load, as_runs: Load }
 
 // No short form here may be the start of a piece's name.
 table keyword(word: Str) -> Command? {
@@ -108,11 +112,11 @@ fn crossing(words: [Str], party: [Piece]) -> Command {
     }
   }
 
-  sure = Load(riders)
-  doubt =
-    overlaps.first_where(run => run.any(piece => not sure.has(piece))) else return :cross(sure)
+  as_names = Load(riders)
+  first = overlaps.first_where(run => run.any(piece => not as_names.has(piece)))
+    else return :cross(as_names)
   for run in overlaps { riders.extend(run) }
-  :doubtful(Load(riders), doubt)
+  :doubtful(Doubt { run: first, as_names, as_runs: Load(riders) })
 }
 
 // Returns the riders of a run, which is two or more of the party's first letters with none twice.
@@ -171,6 +175,9 @@ pub proof fn a_letter_alone_names_the_same_rider(word: Str, piece: Piece) {
 
   claim piece.is_called(word) == word.bytes.has(piece.first_letter())
 }
+
+// Returns a line that names just these riders, and leaves no doubt.
+pub fn line_for(load: Load) -> Text { load.list().map(piece => piece.name).join(" ") }
 
 fn deal_number(words: [Str]) -> deals.Number? {
   [digits] = words else return none

@@ -33,12 +33,17 @@ const overlaps: Map<Text, List<Piece>> = Map.of_pairs<Text, List<Piece>>([
   ("sa", [:satchel, :ada]),
 ])
 
+// Returns the doubt about a line that's just this run.
+fn doubt_about(run: List<Piece>) -> Command {
+  :doubtful(Doubt { run, as_names: Load(run[..1]), as_runs: Load(run) })
+}
+
 test "every start of a name means that piece and no other, unless it's a run too" {
   piece = each(Piece.all)
   for size in 1..=piece.label.size {
     word = piece.label[..size]
     if overlaps.get(word.lower_ascii()) is some(run) {
-      expect parse(word, Piece.all) == :doubtful(Load(run), run)
+      expect parse(word, Piece.all) == doubt_about(run)
       expect parse(word, Piece.all.filter(other => other != run[run.size - 1]))
         == :cross(Load([piece]))
     } else {
@@ -68,7 +73,7 @@ test "every group's letters mean the same together as apart, in any order" (seed
     } else if word == "bag" or word == "bags" {
       :unknown(word)
     } else if overlaps.has(word) {
-      :doubtful(Load(group), group)
+      doubt_about(group)
     } else {
       spaced
     }
@@ -84,10 +89,24 @@ test "there's no doubt if the line takes the same riders either way" {
 }
 
 test "the first word in doubt is asked about, once every word is known" {
-  expect parse("a ca do sa", Piece.all)
-    == :doubtful(Load([:ada, :case, :dog, :omar, :satchel]), [:dog, :omar])
+  expect parse("a ca do sa", Piece.all) == :doubtful(Doubt {
+    run: [:dog, :omar],
+    as_names: Load([:ada, :case, :dog, :satchel]),
+    as_runs: Load([:ada, :case, :dog, :omar, :satchel]),
+  })
+
   expect parse("ad zzz", Piece.all) == :unknown("zzz")
   expect parse("ad briefcase", Piece.all) == :unclear
+}
+
+test "the line for a load names just its riders, in every party that has them" {
+  all = groups()
+  for riders in all {
+    line = line_for(Load(riders))
+    for party in all {
+      if riders.all(piece => party.has(piece)) { expect parse(line, party) == :cross(Load(riders)) }
+    }
+  }
 }
 
 test "briefcase names the party's briefcase, if there's just one" {

@@ -3,7 +3,7 @@ import printf
 import ./briefing
 import ./cast { Piece }
 import ./coach
-import ./command { Command }
+import ./command { Command, Doubt }
 import ./deals
 import ./load { Load }
 import ./page { bullet, gap, wrapped }
@@ -62,7 +62,7 @@ pub fn Game.respond(edit self, line: Str) -> List<Text> {
 
   match command.parse(line, @party()) {
     :cross(load) => @cross(load)
-    :doubtful(load, run) => @answer_in_doubt(load, run)
+    :doubtful(doubt) => @answer_in_doubt(doubt)
     :undo => @undo()
     :restart => {
       @route = Route(@puzzle.start())
@@ -164,10 +164,13 @@ fn Game.cross(edit self, load: Load) -> List<Text> {
 }
 
 // A run that could be a name is refused like any other, but the player is asked before it crosses.
-fn Game.answer_in_doubt(self, load: Load, run: [Piece]) -> List<Text> {
+fn Game.answer_in_doubt(self, doubt: Doubt) -> List<Text> {
   var trial = Game { puzzle: @puzzle, route: @route }
-  answer = trial.cross(load)
-  if trial.route == @route { answer } else { wrapped(wording.name_or_run(run)) + @prompt() }
+  answer = trial.cross(doubt.as_runs)
+  if trial.route == @route { return answer }
+
+  offers = [doubt.as_names, doubt.as_runs].map(load => "  {command.line_for(load)}")
+  wrapped(wording.name_or_run(doubt.run)) + offers + @prompt()
 }
 
 fn Game.hint(self) -> List<Text> {

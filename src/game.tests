@@ -114,25 +114,36 @@ test "a run takes its letters from today's party" {
 }
 
 test "a run that could be a name cut short is asked about, and moves nothing" {
-  (before, line, question) = each<(Str, Str, Str)>(
-    ("wednesday", "AD", `"ad" could mean Ada, or Ada and the dog. Type "ada" or "a d".`),
-    ("monday", "ca", `"ca" could mean the case, or the case and Ada. Type "case" or "c a".`),
-    ("tuesday", "do", `"do" could mean the dog, or the dog and Omar. Type "dog" or "d o".`),
+  (before, line, meanings, as_names, as_runs) = each<(Str, Str, Str, Str, Str)>(
+    ("wednesday", "AD", `"ad" could mean Ada, or Ada and the dog`, "ada", "ada dog"),
+    ("monday", "ca", `"ca" could mean the case, or the case and Ada`, "case", "ada case"),
+    ("tuesday", "do", `"do" could mean the dog, or the dog and Omar`, "dog", "omar dog"),
     (
       "thursday",
       "z sa",
-      `"sa" could mean the satchel, or the satchel and Ada. Type "satchel" or "s a".`,
+      `"sa" could mean the satchel, or the satchel and Ada`,
+      "zeke satchel",
+      "ada zeke satchel",
     ),
     (
       "thursday",
       "ada cas",
-      `"cas" could mean the case, or the case, Ada and the satchel. Type "case" or "c a s".`,
+      `"cas" could mean the case, or the case, Ada and the satchel`,
+      "ada case",
+      "ada case satchel",
+    ),
+    (
+      "friday",
+      "do ca",
+      `"do" could mean the dog, or the dog and Omar`,
+      "case dog",
+      "ada omar case dog",
     ),
   )
   var game = Game(:monday)
   prompt = game.play("{before};")
   unmoved = game
-  expect flowed(game.respond(line)) == "{question} {prompt}"
+  expect game.play(line) == "{meanings}. Type one of these:\n  {as_names}\n  {as_runs}\n{prompt}"
   expect game == unmoved
 }
 

@@ -68,7 +68,6 @@ pub fn flaw(flaw: Flaw) -> Text {
 
 // Asks about a run that's also its first rider's name, cut short.
 pub fn name_or_run(run: [Piece]) -> Text {
-  letters = run.map(piece => "{Char(piece.first_letter())}")
-  meanings = "\"{letters.join("")}\" could mean {name(run[0])}, or {names(run)}."
-  "{meanings} Type \"{run[0].name}\" or \"{letters.join(" ")}\"."
+  word = run.map(piece => "{Char(piece.first_letter())}").join("")
+  "\"{word}\" could mean {name(run[0])}, or {names(run)}. Type one of these:"
 }
