@@ -156,6 +156,15 @@ test "the question about a run keeps the rest of the line" {
     """
 }
 
+test "the question is asked even if the run couldn't cross" {
+  expect play(:tuesday, "priya do") == """
+    "do" could mean the dog, or the dog and Omar. Type one of these:
+      priya dog
+      omar priya dog
+    Crossing 1, from block 0 on the home bank, with 2 spaces. Who rides?
+    """
+}
+
 test "such a run gets its letters' answer if it's refused, or comes after the finish" {
   expect play(:monday, "omar ca") == play(:monday, "omar c a")
   expect play(:wednesday, "a z g; ad") == play(:wednesday, "a z g; a d")
