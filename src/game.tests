@@ -765,3 +765,30 @@ test "a question offers both readings of the whole line, and typing either sends
   _ = twin.send(Model(day), riders)
   expect not flowed(game.respond(offer)).contains("could mean") and game == twin
 }
+
+type Picks = List<u8> where it.size <= 6
+
+test "a line is asked about just when its readings differ, and is otherwise taken as it's meant" (
+  day: Day,
+  picks: Picks,
+  words: Words,
+) {
+  var game = Game(day), now = Model(day)
+  for pick in picks {
+    allowed = now.groups().filter(group => now.after(group) is not none)
+    if not allowed.is_empty() and game.send(now, allowed[Int(pick) % allowed.size]) is some(next) {
+      now = next
+    }
+  }
+
+  readings = Readings(words, game.party())
+  var twin = copy game
+  answer = game.play(readings.line)
+  if readings.as_names == readings.as_runs or now.is_finished() {
+    expect answer == twin.play(readings.as_names.map(piece => piece.label).join(" "))
+  } else {
+    expect answer.contains("could mean") and answer.ends_with("\n{twin.play("")}")
+  }
+
+  expect game == twin
+}
