@@ -37,8 +37,8 @@ Which word should `pla 2 a 1` quote on Friday? The ticket makes `pla` a run, whi
 - "Briefcase" has to be typed in full too, and means the briefcase in today's party if there's just one. If there's none, the word is unknown. If there are both, whichever banks they're on and even after the finish, nothing moves, and the game says to type case or satchel.
 - A run is a word of two or more first letters of today's party, in any order or case, with no letter twice, that isn't a rider's full name, `bag` or `bags`. It gets the answer that its letters would with spaces between them, and may share a line with names and other runs. Any other word that means nothing is quoted whole as unknown. Commands don't run together.
 - A line that begins with `pla` and a number is a mistyped plan, so it quotes "pla" as unknown even where that could be a run.
-- A run that's also a name cut short doesn't move the raft if the two readings of the line would take different riders. Where the run would have crossed, the game gives both meanings of the first such word, and offers two whole lines: the riders with every such word read as a name, and then with every one read as a run. Both have full lowercase names, each once, in the order of "Today there's". Otherwise it's answered like any run, so `ada ca` crosses, and `omar ca` is too much for Monday's raft.
-- If several words on a line are unknown or an unclear "briefcase", the first of them decides the answer. They come before any question about a run.
+- A run that's also a name cut short is asked about whenever the two readings of the line would take different riders, whether or not either could cross. Nothing moves. The game gives both meanings of the first such word, and offers two whole lines: the riders with every such word read as a name, and then with every one read as a run. Both have full lowercase names, each once, in the order of "Today there's". If the readings agree, as in `ada ca`, there's no question.
+- If several words on a line are unknown or an unclear "briefcase", the first of them decides the answer. They come before any question about a run, and so does "Everyone is across already."
 - `u`, `m`, `w`, `h`, `n`, `q` and `?` are short for undo, map, who, hint, next, quit and help.
 - I can go to any day at any time, and am not asked first. Each day keeps its own commute until the program ends, whether it's under way, stuck or finished. Crossings, `undo`, `restart`, `hint` and `best` act only on the puzzle that I'm on.
 - `next` or a day's name prints that day's briefing, and then what `map` would. So does naming the day that I'm on. `next` on Friday or Saturday goes nowhere, and says to type deal or a day's name. Once either is finished, its prompt offers `deal`.

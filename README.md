@@ -25,7 +25,7 @@ Type who rides, by name or by first letter. Here's Monday, after `ada priya` and
 - The riders have to be on the raft's bank and fit on it, and one has to paddle. The strongest does.
 - First letters can be run together, in any order and either case, with no letter twice. On Monday `ap` is Ada and Priya, and on Friday `azsg` is Ada, Zeke, the satchel and the gymbag. Runs and names can share a line, as in `Omar, pl and d`. Commands and plans have no runs.
 - `bag` and `bags` are never runs, and name nobody. Every other run is one even if it spells a word, so `gab` is the gymbag, Ada and the bike, and `dogs` is four riders.
-- A full name is never a run, so `dog` is just the dog. `ad`, `ca`, `cas`, `do` and `sa` can be both a run and a name cut short. If that leaves any doubt about who rides, the game asks before the raft moves, and offers your whole line both ways, as `ada dog` and `ada omar dog` for `ada do`. Another order, such as `da`, is only a run.
+- A full name is never a run, so `dog` is just the dog. `ad`, `ca`, `cas`, `do` and `sa` can be both a run and a name cut short. If that leaves any doubt about who rides, the game asks, whether or not they could cross. It offers your whole line both ways, as `ada dog` and `ada omar dog` for `ada do`. Another order, such as `da`, is only a run.
 - "Briefcase" names the day's briefcase. On a day with two, type `case` or `satchel`.
 - The drift, in blocks, is the load's weight divided by the paddler's kg a block, rounded up.
 - `[A]` is Ada's landing, and `^` marks the blocks that she can walk back from. She and her things have to be ashore on the office bank by the last of them. Going downstream on foot is free.

@@ -62,7 +62,7 @@ pub fn Game.respond(edit self, line: Str) -> List<Text> {
 
   match command.parse(line, @party()) {
     :cross(load) => @cross(load)
-    :doubtful(doubt) => @answer_in_doubt(doubt)
+    :doubtful(doubt) => @ask(doubt)
     :undo => @undo()
     :restart => {
       @route = Route(@puzzle.start())
@@ -163,11 +163,8 @@ fn Game.cross(edit self, load: Load) -> List<Text> {
   wrapped(wording.crossing(load, @route.now().raft.bank)) + @scene()
 }
 
-// A run that could be a name is refused like any other, but the player is asked before it crosses.
-fn Game.answer_in_doubt(self, doubt: Doubt) -> List<Text> {
-  var trial = Game { puzzle: @puzzle, route: @route }
-  answer = trial.cross(doubt.as_runs)
-  if trial.route == @route { return answer }
+fn Game.ask(self, doubt: Doubt) -> List<Text> {
+  if @route.now().is_finished() { return wrapped("Everyone is across already.") + @prompt() }
 
   offers = [doubt.as_names, doubt.as_runs].map(load => "  {command.line_for(load)}")
   wrapped(wording.name_or_run(doubt.run)) + offers + @prompt()

@@ -139,6 +139,29 @@ test "a run that could be a name cut short is asked about, and moves nothing" {
       "case dog",
       "ada omar case dog",
     ),
+    ("friday", "ad do", `"do" could mean the dog, or the dog and Omar`, "ada dog", "ada omar dog"),
+    (
+      "friday",
+      "ad sa",
+      `"ad" could mean Ada, or Ada and the dog`,
+      "ada satchel",
+      "ada satchel dog",
+    ),
+    (
+      "monday",
+      "omar ca",
+      `"ca" could mean the case, or the case and Ada`,
+      "omar case",
+      "ada omar case",
+    ),
+    ("wednesday; a z g", "ad", `"ad" could mean Ada, or Ada and the dog`, "ada", "ada dog"),
+    (
+      "wednesday",
+      "Zeke, DO and the gymbag",
+      `"do" could mean the dog, or the dog and Omar`,
+      "zeke gymbag dog",
+      "omar zeke gymbag dog",
+    ),
   )
   var game = Game(:monday)
   prompt = game.play("{before};")
@@ -165,9 +188,9 @@ test "the question is asked even if the run couldn't cross" {
     """
 }
 
-test "such a run gets its letters' answer if it's refused, or comes after the finish" {
-  expect play(:monday, "omar ca") == play(:monday, "omar c a")
-  expect play(:wednesday, "a z g; ad") == play(:wednesday, "a z g; a d")
+test "an unknown word, an unclear briefcase and the finish all come before the question" {
+  expect play(:friday, "do zzz") == play(:friday, "zzz")
+  expect play(:friday, "do briefcase") == play(:friday, "briefcase")
   expect play(:monday, "ap; a; ac; a; ao; ca").starts_with("Everyone is across already.")
 }
 
