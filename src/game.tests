@@ -39,6 +39,13 @@ test "undo and restart go back" {
   expect play(:monday, "undo").starts_with("There's no crossing to undo.")
 }
 
+test "undo 2 times takes back two crossings, as the hint advises" {
+  var game = Game(:monday)
+  expect game.play("omar; omar; hint").contains("Type undo 2 times.")
+  expect game.play("undo 2 times")
+    == "Took back the crossing of Omar.\nTook back the crossing of Omar.\n{play(:monday, "map")}"
+}
+
 expect play(:monday, "a; a; a; a; a; a; a").contains("Stuck!")
 expect play(:monday, "a p; a; a c; a; a o").contains("Everyone is at work")
 expect play(:monday, "a p; a; a c; a; a o; a").starts_with("Everyone is across already.")
