@@ -798,19 +798,25 @@ test "a question offers both readings of the whole line, and typing either sends
 
 type Picks = List<u8> where it.size <= 6
 
+// Makes an allowed crossing for each pick, until none is left, and returns where they led.
+fn Game.wander(edit self, start: Model, picks: [u8]) -> Model {
+  var now = start
+  for pick in picks {
+    allowed = now.groups().filter(group => now.after(group) is not none)
+    if allowed.is_empty() or now.is_finished() { break }
+    now = @send(now, allowed[Int(pick) % allowed.size]) else panic("an allowed crossing is refused")
+  }
+
+  now
+}
+
 test "a line is asked about just when its readings differ, and is otherwise taken as it's meant" (
   day: Day,
   picks: Picks,
   words: Words,
 ) {
-  var game = Game(day), now = Model(day)
-  for pick in picks {
-    allowed = now.groups().filter(group => now.after(group) is not none)
-    if not allowed.is_empty() and game.send(now, allowed[Int(pick) % allowed.size]) is some(next) {
-      now = next
-    }
-  }
-
+  var game = Game(day)
+  now = game.wander(Model(day), picks)
   readings = Readings(words, game.party())
   var twin = copy game
   answer = game.play(readings.line)
@@ -821,4 +827,19 @@ test "a line is asked about just when its readings differ, and is otherwise take
   }
 
   expect game == twin
+}
+
+test "any hint can be typed as it's written, and leads to where the day can be finished" (
+  day: Day,
+  picks: Picks,
+) {
+  set_time_limit(120s)
+  var game = Game(day)
+  if game.wander(Model(day), picks).is_finished() { return }
+
+  before = game.route
+  hint = game.play("hint").trim_prefix("There's no way to finish from here. ")
+  advice = hint.strip_prefix("Send ") else hint.strip_prefix("Type ") else panic("{hint}")
+  _ = game.play(advice.cut('.').0)
+  expect game.route != before and solver.best_finish(game.route) is not none
 }
