@@ -22,6 +22,7 @@ Which word should `pla 2 a 1` quote on Friday? The ticket makes `pla` a run, whi
 12. Every answer comes within two seconds on any plan, even the whole cast with every landing at 15.
 13. When a run makes a crossing, it's the very crossing that the same letters would make with spaces between them.
 14. Typing either line that the question about a run offers names just those riders, and is never asked about again.
+15. `undo` with a number leaves every commute just as that many single undos would.
 
 ## Other rules that a player would notice
 - A thing has its owner's landing. It has arrived once it's ashore on the office bank in time, however far upstream, and nobody has to collect it.
@@ -31,6 +32,8 @@ Which word should `pla 2 a 1` quote on Friday? The ticket makes `pla` a run, whi
 - A landing has slipped past once the raft is below the last block. A crossing that lets that happen is refused, and isn't a loss. One that only makes that unavoidable is allowed, and the game says "Stuck!" when no crossing is left.
 - Before "Stuck!", only `hint` says that a day is lost. With free undo, an unasked warning would give the puzzle away.
 - `hint` gives the next crossing of the best finish from here, or says how many times to undo. It costs nothing, and nor does `undo`.
+- The number after `undo` or `u` is plain digits, 1 or more and of any size, and may begin with zeros. Commas, "and" and "the" are ignored. Each crossing that's taken back gets its own "Took back" sentence, the latest first, and then comes what `map` would print.
+- Any other words after a first word of `undo` or `u`, even `1 time` or `twice`, change nothing, and the game says to type undo alone or with a number. It says so even with nothing to take back.
 - Best is the fewest crossings, and then the least drift. The verdict shows the best score, but only `best` shows the best route.
 - No crossing can be made once everyone is across.
 - Riders' names may be in any case, cut short or repeated, so "a" is always Ada. Commas, "and" and "the" are ignored. "Bicycle" means the bike, and like a day's name has to be typed in full.

@@ -33,7 +33,7 @@ Type who rides, by name or by first letter. Here's Monday, after `ada priya` and
 - Commuters on the home bank follow the raft down, and carry what they can reach. Other things stay where they were left, and can only be loaded if a rider can walk back to them.
 - The best commute has the fewest crossings, and then the least drift.
 
-The other commands are `undo`, `restart`, `map`, `who`, `hint`, `best`, `next`, a day's name, `help` and `quit`.
+The other commands are `undo`, `restart`, `map`, `who`, `hint`, `best`, `next`, a day's name, `help` and `quit`. `undo 2` or `undo 2 times` takes back two crossings, and `undo` or `undo once` takes back one. A number that's more than you've made takes them all back.
 
 Each day keeps its commute until you quit, so you can leave a day and come back to it. Nothing is saved between runs.
 

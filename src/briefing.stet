@@ -29,7 +29,7 @@ const rules: List<Text> = [
 ]
 
 const commands: List<List<Text>> = [
-  ["undo, restart", "take back one crossing, or all of them"],
+  ["undo, undo 2, restart", "take back one crossing, that many, or all of them"],
   ["map, who", "show the river, or today's party"],
   ["hint, best", "suggest one crossing, or give away the best commute"],
   ["next, monday ... friday", "go to the next day, or any day"],

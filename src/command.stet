@@ -7,7 +7,8 @@ import ./week { Day }
 
 pub type Command =
   | cross(Load)
-  | undo
+  | undo(UndoCount)
+  | flawed_undo
   | restart
   | map
   | who
@@ -27,13 +28,15 @@ pub type Command =
   | unclear  // A word could mean two riders. The only such word is "briefcase".
   | doubtful(Doubt)
 
+pub type UndoCount = Int where it >= 1
+
 // A line whose riders depend on whether some of its words are names cut short or runs. `run` is the
 // first of those words that makes a difference.
 pub data Doubt { run: List<Piece>, as_names: Load, as_runs: Load }
 
 // No short form here may be the start of a piece's name.
 table keyword(word: Str) -> Command? {
-  "undo" or "u"            => :undo
+  "undo" or "u"            => :undo(1)
   "restart"                => :restart
   "map" or "m"             => :map
   "hint" or "h"            => :hint
@@ -47,8 +50,8 @@ table keyword(word: Str) -> Command? {
   else                     => none
 }
 
-// A line is a keyword, a day, a plan, a deal, or the names of some of the party, each of which may
-// be cut short. First letters may be run together.
+// A line is a keyword, a day, a plan, a deal or an undo with its number, or the names of some of
+// the party, each of which may be cut short. First letters may be run together.
 pub fn parse(line: Str, party: [Piece]) -> Command {
   // A word that could mean two riders never makes a crossing.
   claim if result is :cross(_) {
@@ -72,6 +75,10 @@ pub fn parse(line: Str, party: [Piece]) -> Command {
   // Before a number, "pla" is a mistyped plan and not a run, so it's the word to point out.
   if words is ["pla", spaces, ..] and spaces.bytes.all(byte => byte.is_digit()) {
     return :unknown("pla")
+  }
+
+  if keyword(words[0]) is some(:undo(_)) {
+    return :undo(undo_count(words[1..]) else return :flawed_undo)
   }
 
   if words[0] == "deal" {
@@ -178,6 +185,15 @@ pub proof fn a_letter_alone_names_the_same_rider(word: Str, piece: Piece) {
 
 // Returns a line that names just these riders, and leaves no doubt.
 pub fn line_for(load: Load) -> Text { load.list().map(piece => piece.name).join(" ") }
+
+// A number that's too large for a Size is read as the largest, which no route's length can pass.
+fn undo_count(words: [Str]) -> UndoCount? {
+  match words {
+    ["once"] => 1
+    [digits] | [digits, "times"] => UndoCount.of(try digits.parse_size_clamped())
+    else => none
+  }
+}
 
 fn deal_number(words: [Str]) -> deals.Number? {
   [digits] = words else return none

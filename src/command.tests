@@ -3,7 +3,7 @@ import random
 expect parse("Ada, the DOG and  bicycle", Piece.all) == :cross(Load([:ada, :dog, :bike]))
 expect parse("om gym", Piece.all) == :cross(Load([:omar, :gymbag]))
 expect parse("ada ada", Piece.all) == :cross(Load([:ada]))
-expect parse(" Undo ", Piece.all) == :undo
+expect parse(" Undo ", Piece.all) == :undo(1)
 expect parse("Friday", Piece.all) == :play(:friday)
 expect parse(" \t", Piece.all) == :blank
 expect parse("ada undo", Piece.all) == :unknown("undo")
@@ -11,7 +11,7 @@ expect parse("ada dog", [:ada, :case]) == :unknown("dog")
 
 test "each command is known by its name, and by its short form" {
   (words, command) = each<(Str, Command)>(
-    ("undo u", :undo),
+    ("undo u", :undo(1)),
     ("restart", :restart),
     ("map m", :map),
     ("who w", :who),
@@ -154,6 +154,43 @@ test "deal is typed in full, alone or with a puzzle's number" {
 test "anything else after deal is a flaw" {
   rest = each("0", "301", "+1", "-1", "1.0", "dog", "1 2", "1,2", "99999999999999999999999")
   expect parse("deal {rest}", Piece.all) == :flawed_deal
+}
+
+test "undo takes a number of any size, or once" {
+  (rest, count) = each<(Str, UndoCount)>(
+    ("2", 2),
+    ("2 TIMES", 2),
+    (", and the 02, times", 2),
+    ("1 times", 1),
+    ("Once", 1),
+    ("the", 1),
+    ("000000000000000000000000000010", 10),
+    ("99999999999999999999999 times", Size.largest()),
+  )
+  expect parse("{each("undo", "U", "and undo")} {rest}", Piece.all) == :undo(count)
+}
+
+test "anything else after undo is a flaw" {
+  rest = each(
+    "0",
+    "00",
+    "0 times",
+    "-1",
+    "+1",
+    "1.0",
+    "two",
+    "twice",
+    "1 2",
+    "1,000",
+    "times",
+    "1 time",
+    "once times",
+    "2 times 2",
+    "99999999999999999999999x",
+    "ada",
+    "undo",
+  )
+  expect parse("{each("undo", "u")} {rest}", Piece.all) == :flawed_undo
 }
 
 test "a run names all of its riders, in any order and either case" {

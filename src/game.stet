@@ -3,7 +3,7 @@ import printf
 import ./briefing
 import ./cast { Piece }
 import ./coach
-import ./command { Command, Doubt }
+import ./command { Command, Doubt, UndoCount }
 import ./deals
 import ./load { Load }
 import ./page { bullet, gap, wrapped }
@@ -44,7 +44,7 @@ pub fn Game.respond(edit self, line: Str) -> List<Text> {
   }
 
   // Only a crossing, undo or restart changes the commute of the puzzle that it's typed in.
-  claim if typed is not :cross(_) | :undo | :restart {
+  claim if typed is not :cross(_) | :undo(_) | :restart {
     identical(@route_on(old @puzzle), old @route)
   }
 
@@ -63,7 +63,8 @@ pub fn Game.respond(edit self, line: Str) -> List<Text> {
   match command.parse(line, @party()) {
     :cross(load) => @cross(load)
     :doubtful(doubt) => @ask(doubt)
-    :undo => @undo()
+    :undo(count) => @undo(count)
+    :flawed_undo => wrapped("Type undo alone or with a number, as in \"undo 2\".") + @prompt()
     :restart => {
       @route = Route(@puzzle.start())
       @scene()
@@ -175,9 +176,16 @@ fn Game.hint(self) -> List<Text> {
   wrapped(coach.hint(@route)) + @prompt()
 }
 
-fn Game.undo(edit self) -> List<Text> {
-  undone = @route.undo() else return wrapped("There's no crossing to undo.") + @prompt()
-  wrapped("Took back the crossing of {wording.names(undone.load.list())}.") + @scene()
+fn Game.undo(edit self, count: UndoCount) -> List<Text> {
+  if @route.crossings.is_empty() { return wrapped("There's no crossing to undo.") + @prompt() }
+
+  var lines = List<Text>()
+  for _ in 0..count {
+    undone = @route.undo() else break
+    lines.append(wrapped("Took back the crossing of {wording.names(undone.load.list())}."))
+  }
+
+  lines + @scene()
 }
 
 fn Game.scene(self) -> List<Text> {
