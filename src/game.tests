@@ -413,6 +413,19 @@ test "a refused plan leaves a lost commute to be undone and finished" {
   expect game.play("restart") == play(:monday, "plan 2 ada 4 omar 1 priya 1; map")
 }
 
+test "best gives riders by their first letters if their names would be too wide" {
+  expect play(:monday, "plan 5 a 14 o 7 p 9 z 15 c b g l s; p s z o g; best") == """
+           My best    block  Yours      block
+      1 >  a c            1  o p z s g      5
+      2 <  a              2
+      3 >  a o g b        5
+      4 <  a              6
+      5 >  a p z s l      9
+
+    Crossing 2, from block 5 on the office bank, with 5 spaces. Who rides?
+    """
+}
+
 test "the whole cast can be planned" {
   var game = Game(:monday)
   expect game.play("plan 3 a 15 o 15 p 15 z 15 c b g d l s").contains("""
