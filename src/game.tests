@@ -891,3 +891,38 @@ test "any hint can be typed as it's written, and leads to where the day can be f
   _ = game.play(advice.cut('.').0)
   expect game.route != before and solver.best_finish(game.route) is not none
 }
+
+// Lines are longest when most of the cast comes, and has the room and the time for big loads.
+type Roomy = Int where 4 <= it <= 5
+type Late = Int where 7 <= it <= 15
+
+test "the answers fit in 79 columns, even with big loads" (
+  room: Roomy,
+  landings: [Late; 4],
+  left_out: [Piece; 2],
+  picks: Picks,
+) {
+  set_time_limit(300s)
+  var line = "plan {room}", game = Game(:monday)
+  for index, piece in Piece.all {
+    if piece.is_commuter() {
+      line.add(" {piece.name} {landings[index]}")
+    } else if not left_out.has(piece) {
+      line.add(" {piece.name}")
+    }
+  }
+
+  var printed = game.respond(line)
+  :saturday(planned) = game.puzzle else return
+
+  // After a few crossings at random, send the riders whose names are longest.
+  now = game.wander(Model.of(planned.room, planned.tickets), picks)
+  allowed = now.groups().filter(group => now.after(group) is not none)
+  if allowed.map(group => command.line_for(Load(group))).max_by(names => names.size)
+      is some(names) {
+    printed.append(game.respond(names))
+  }
+
+  for typed in ["best", "hint", "undo 9"] { printed.append(game.respond(typed)) }
+  for text in printed { expect text.size <= 79 }
+}

@@ -48,7 +48,8 @@ play("restart")
 # A plan of a megabyte is read to its end.
 assert play("plan 2 " + "ada 7 " * 170_000 + "zzz").startswith("A plan is 2 to 5 spaces")
 
-# Every puzzle can be dealt, and following its hints makes a perfect commute.
+# Every puzzle can be dealt, and following its hints makes a perfect commute, which best
+# can list beside its own.
 for number in range(1, 301):
     answer = play("deal")
     assert answer.startswith(f"Puzzle {number}.\n\nSATURDAY."), answer
@@ -57,6 +58,7 @@ for number in range(1, 301):
         assert hint.startswith("Send "), hint
         answer = play(hint[len("Send ") : hint.index(".")])
         assert "stays where it is" not in answer, answer
+    assert "My best" in play("best")
 
 # After the last comes the first, which is still finished.
 answer = play("deal")
