@@ -23,6 +23,7 @@ Which word should `pla 2 a 1` quote on Friday? The ticket makes `pla` a run, whi
 13. When a run makes a crossing, it's the very crossing that the same letters would make with spaces between them.
 14. Typing either line that the question about a run offers names just those riders, and is never asked about again.
 15. `undo` with a number leaves every commute just as that many single undos would.
+16. No line that `best` prints is wider than 79 columns.
 
 ## Other rules that a player would notice
 - A thing has its owner's landing. It has arrived once it's ashore on the office bank in time, however far upstream, and nobody has to collect it.
@@ -35,6 +36,7 @@ Which word should `pla 2 a 1` quote on Friday? The ticket makes `pla` a run, whi
 - The number after `undo` or `u` is plain digits, 1 or more and of any size, and may begin with zeros. Commas, "and" and "the" are ignored. Each crossing that's taken back gets its own "Took back" sentence, the latest first, and then comes what `map` would print.
 - Any other words after a first word of `undo` or `u`, even `1 time` or `twice`, change nothing, and the game says to type undo alone or with a number. It says so even with nothing to take back.
 - Best is the fewest crossings, and then the least drift. The verdict shows the best score, but only `best` shows the best route.
+- If the table that `best` prints would be wider than 79 columns, it gives every rider in it by lowercase first letter, with spaces between and in the same order.
 - No crossing can be made once everyone is across.
 - Riders' names may be in any case, cut short or repeated, so "a" is always Ada. Commas, "and" and "the" are ignored. "Bicycle" means the bike, and like a day's name has to be typed in full.
 - "Briefcase" has to be typed in full too, and means the briefcase in today's party if there's just one. If there's none, the word is unknown. If there are both, whichever banks they're on and even after the finish, nothing moves, and the game says to type case or satchel.

@@ -1,6 +1,7 @@
 // What the solver has to say to the player: a verdict, its own route, or a hint.
+import ./cast { Piece }
 import ./commute { Traveler }
-import ./page { columns, gap, wrapped }
+import ./page { columns, fits, gap, wrapped }
 import ./route { Crossing, Route, Score }
 import ./solver
 import ./wording
@@ -48,22 +49,31 @@ fn judgment(yours: Score, best: Score) -> Text {
   }
 }
 
-// Lists the player's crossings so far beside those of the best commute.
+// Lists the player's crossings so far beside those of the best commute. Riders go by their first
+// letters if their names would make the table too wide.
 pub fn side_by_side(route: Route) -> List<Text> {
   best = best_from_start(route)
+  by_name = comparison(best, route, piece => copy piece.label)
+  if fits(by_name) { return by_name }
+  comparison(best, route, piece => "{Char(piece.first_letter())}")
+}
+
+fn comparison(best: Route, yours: Route, label: fn(Piece) -> Text) -> List<Text> {
   var rows: List<List<Text>> = [["", "My best", "block", "Yours", "block"]]
-  for index in 0..max(best.crossings.size, route.crossings.size) {
+  for index in 0..max(best.crossings.size, yours.crossings.size) {
     way = if index % 2 == 0 { ">" } else { "<" }
     number: List<Text> = ["{index + 1} {way}"]
-    rows.push(number + cells(best.crossings.get(index)) + cells(route.crossings.get(index)))
+    rows.push(
+      number + cells(best.crossings.get(index), label) + cells(yours.crossings.get(index), label)
+    )
   }
 
   columns(rows, [:right, :left, :right, :left, :right])
 }
 
-fn cells(crossing: Crossing?) -> List<Text> {
+fn cells(crossing: Crossing?, label: fn(Piece) -> Text) -> List<Text> {
   made = crossing else return ["", ""]
-  [made.load.list().map(piece => piece.label).join(" "), "{made.after.raft.block}"]
+  [made.load.list().map(label).join(" "), "{made.after.raft.block}"]
 }
 
 // Gives the next crossing of the best finish from here, or else says how far back to go.

@@ -426,6 +426,13 @@ test "best gives riders by their first letters if their names would be too wide"
     """
 }
 
+test "best keeps the names in a table of 79 columns, but not in one of 80" {
+  var game = Game(:monday)
+  expect game.play("plan 5 a 14 o 7 p 9 z 15 c b g l s; apzsl; best").lines()[1]
+    == "  1 >  Ada case                          1  Ada Priya Zeke satchel lunch      3"
+  expect game.play("undo; apzsg; best").lines()[1] == "  1 >  a c            1  a p z s g      4"
+}
+
 test "the whole cast can be planned" {
   var game = Game(:monday)
   expect game.play("plan 3 a 15 o 15 p 15 z 15 c b g d l s").contains("""

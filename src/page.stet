@@ -6,6 +6,8 @@ const page_width = 79
 
 pub fn gap() -> List<Text> { [""] }
 
+pub fn fits(lines: [Text]) -> Bool { lines.all(line => line.char_count() <= page_width) }
+
 pub fn wrapped(text: Str, width: Int = page_width) -> List<Text> {
   wrapping.at_spaces(text, F64(width), word => F64(word.char_count()))
 }
