@@ -1,11 +1,7 @@
 # Notes
 
 ## Open questions about the spec
-Six words can be both a name and a run, depending on the party. The ticket for runs doesn't say which they are.
-- Should `ad`, `ca`, `cas`, `do` and `sa` ask? On Wednesday `ad` could be Ada cut short, or Ada and the dog. Taking the run would break rule 9, and taking the name would break rule 13, so the game asks and nothing moves.
-- Is `dog` always the dog? With Omar and the gymbag in the party, it's also three first letters. I took a full name never to be a run, since the hints and the briefing print it. `god` names all three.
-
-Which word should `pla 2 a 1` quote on Friday? The ticket makes `pla` a run, which would leave "2" as the unknown word, but an earlier example that it didn't change quotes "pla". I kept the example.
+None.
 
 ## Rules that must always hold
 1. Everyone and everything is in exactly one place. A crossing takes those I chose to the other bank, and nobody else.
@@ -40,9 +36,8 @@ Which word should `pla 2 a 1` quote on Friday? The ticket makes `pla` a run, whi
 - No crossing can be made once everyone is across.
 - Riders' names may be in any case, cut short or repeated, so "a" is always Ada. Commas, "and" and "the" are ignored. "Bicycle" means the bike, and like a day's name has to be typed in full.
 - "Briefcase" has to be typed in full too, and means the briefcase in today's party if there's just one. If there's none, the word is unknown. If there are both, whichever banks they're on and even after the finish, nothing moves, and the game says to type case or satchel.
-- A run is a word of two or more first letters of today's party, in any order or case, with no letter twice, that isn't a rider's full name, `bag` or `bags`. It gets the answer that its letters would with spaces between them, and may share a line with names and other runs. Any other word that means nothing is quoted whole as unknown. Commands don't run together.
-- A line that begins with `pla` and a number is a mistyped plan, so it quotes "pla" as unknown even where that could be a run.
-- A run that's also a name cut short is asked about whenever the two readings of the line would take different riders, whether or not either could cross. Nothing moves. The game gives both meanings of the first such word, and offers two whole lines: the riders with every such word read as a name, and then with every one read as a run. Both have full lowercase names, each once, in the order of "Today there's". If the readings agree, as in `ada ca`, there's no question.
+- A run is a word of two or more first letters of today's party, in any order or case, with no letter twice, that isn't a rider's full name, `bag` or `bags`. So `dog` is always the dog, and `pla` is a run like any other. It gets the answer that its letters would with spaces between them, and may share a line with names and other runs. Any other word that means nothing is quoted whole as unknown. Commands don't run together.
+- `ad`, `ca`, `cas`, `do` and `sa` can be both a run and a name cut short. Such a word is asked about whenever the two readings of the line would take different riders, whether or not either could cross. Nothing moves. The game gives both meanings of the first such word, and offers two whole lines: the riders with every such word read as a name, and then with every one read as a run. Both have full lowercase names, each once, in the order of "Today there's". If the readings agree, as in `ada ca`, there's no question.
 - If several words on a line are unknown or an unclear "briefcase", the first of them decides the answer. They come before any question about a run, and so does "Everyone is across already."
 - `u`, `m`, `w`, `h`, `n`, `q` and `?` are short for undo, map, who, hint, next, quit and help.
 - I can go to any day at any time, and am not asked first. Each day keeps its own commute until the program ends, whether it's under way, stuck or finished. Crossings, `undo`, `restart`, `hint` and `best` act only on the puzzle that I'm on.

@@ -72,11 +72,6 @@ pub fn parse(line: Str, party: [Piece]) -> Command {
     return Command.plan(plan.read(words[1..])) catch flaw { :flawed_plan(flaw) }
   }
 
-  // Before a number, "pla" is a mistyped plan and not a run, so it's the word to point out.
-  if words is ["pla", spaces, ..] and spaces.bytes.all(byte => byte.is_digit()) {
-    return :unknown("pla")
-  }
-
   if keyword(words[0]) is some(:undo(_)) {
     return :undo(undo_count(words[1..]) else return :flawed_undo)
   }

@@ -139,7 +139,6 @@ test "plan and saturday are typed in full, and plan begins its line" {
   expect parse("plan", Piece.all) == :flawed_plan(:malformed)
   expect parse("satur", Piece.all) == :unknown("satur")
   expect parse("saturday ada", Piece.all) == :unknown("saturday")
-  expect parse("pla 2 a 1", Piece.all) == :unknown("pla")
   expect parse("ada plan", Piece.all) == :unknown("plan")
 }
 
@@ -211,10 +210,10 @@ test "a word with a letter that's repeated or nobody's isn't a run, and is quote
   expect parse(each("{word}", "ap {word}"), [:ada, :omar, :priya, :case]) == :unknown(word)
 }
 
-test "pla is a run, unless a number follows it as in a plan" {
+test "pla is a run like any other" {
   expect parse(each("pla", "pla a"), Piece.all) == :cross(Load([:priya, :lunch, :ada]))
   expect parse("pla zzz", Piece.all) == :unknown("zzz")
-  expect parse(each("pl 2", "alp 2", "o pla 2"), Piece.all) == :unknown("2")
+  expect parse(each("pla 2 a 1", "pl 2", "alp 2", "o pla 2"), Piece.all) == :unknown("2")
   expect parse("pla 2 a 1", [:ada, :priya]) == :unknown("pla")
 }
 

@@ -149,6 +149,8 @@ test "runs get the answers that their letters would, when made, refused or after
   expect answer.contains(ending)
 }
 
+expect play(:friday, "pla 2 a 1").starts_with("No rider is called \"2\".")
+
 test "a run takes its letters from today's party" {
   expect play(:monday, "pd").starts_with("No rider is called \"pd\". Today there's Ada, Omar,")
   expect play(:monday, "plan 5 a 9 c b z 4 s; ap")
