@@ -60,8 +60,10 @@ pub fn parse(line: Str, party: [Piece]) -> Command {
     }
   }
 
-  // Every crossing comes from `crossing`, so its claims hold for the line.
-  claim if result is :cross(_) { identical(result, crossing(words_of(tidied(line)), party)) }
+  // Every crossing or doubt comes from `crossing`, so its claims hold for the line.
+  claim if result is :cross(_) | :doubtful(_) {
+    identical(result, crossing(words_of(tidied(line)), party))
+  }
 
   tidy = tidied(line)
   words = words_of(tidy)
@@ -96,6 +98,22 @@ fn crossing(words: [Str], party: [Piece]) -> Command {
     }
   }
 
+  // A doubt has both readings of the whole line.
+  claim if result is :doubtful(doubt) {
+    every piece: Piece {
+      doubt.as_names.has(piece) == is_surely_named(piece, words, party)
+        and doubt.as_runs.has(piece) == is_named(piece, words, party)
+    }
+  }
+
+  // They differ by a rider of the run that's asked about.
+  claim if result is :doubtful(doubt) {
+    any piece in doubt.run { doubt.as_runs.has(piece) and not doubt.as_names.has(piece) }
+  }
+
+  // A line whose words each have a meaning is a crossing or a doubt, and any other is neither.
+  claim (result is :cross(_) | :doubtful(_)) == every word in words { is_understood(word, party) }
+
   var riders = List<Piece>(), overlaps = List<List<Piece>>()  // These runs are also names.
   for at, word in words {
     invariant every piece: Piece {
@@ -103,7 +121,9 @@ fn crossing(words: [Str], party: [Piece]) -> Command {
         == is_named(piece, words[..at], party)
     }
 
-    invariant every piece in riders { is_surely_named(piece, words[..at], party) }
+    invariant every piece: Piece {
+      riders.has(piece) == is_surely_named(piece, words[..at], party)
+    }
 
     if party.count(piece => piece.is_called(word)) > 1 { return :unclear }
     if party.first_where(piece => piece.is_called(word)) is some(piece) {
@@ -117,8 +137,9 @@ fn crossing(words: [Str], party: [Piece]) -> Command {
   as_names = Load(riders)
   first = overlaps.first_where(run => run.any(piece => not as_names.has(piece)))
     else return :cross(as_names)
-  for run in overlaps { riders.extend(run) }
-  :doubtful(Doubt { run: first, as_names, as_runs: Load(riders) })
+  as_runs =
+    Load(Piece.all.filter(piece => riders.has(piece) or overlaps.any(run => run.has(piece))))
+  :doubtful(Doubt { run: first, as_names, as_runs })
 }
 
 // Returns the riders of a run, which is two or more of the party's first letters with none twice.
@@ -156,6 +177,11 @@ spec fn is_run(word: Str, party: [Piece]) -> Bool {
     and every i in 0..word.size, j in 0..i { word[i] != word[j] }
 }
 
+spec fn is_understood(word: Str, party: [Piece]) -> Bool {
+  called = party.count(piece => piece.is_called(word))
+  called == 1 or (called == 0 and is_run(word, party))
+}
+
 spec fn is_named(piece: Piece, words: [Str], party: [Piece]) -> Bool {
   party.has(piece) and any word in words {
     if is_run(word, party) { word.bytes.has(piece.first_letter()) } else { piece.is_called(word) }
@@ -164,7 +190,7 @@ spec fn is_named(piece: Piece, words: [Str], party: [Piece]) -> Bool {
 
 // Here a word is only read as a run if it's nobody's name.
 spec fn is_surely_named(piece: Piece, words: [Str], party: [Piece]) -> Bool {
-  any word in words {
+  party.has(piece) and any word in words {
     piece.is_called(word)
       or (word.bytes.has(piece.first_letter())
         and every other in party { not other.is_called(word) })

@@ -35,6 +35,11 @@ spec fn Game.route_on(self, puzzle: Puzzle) -> Route {
   if puzzle == @puzzle { @route } else { @kept.get(puzzle) else Route(puzzle.start()) }
 }
 
+spec fn is_taken_back(before: Route, count: Int, after: Route) -> Bool {
+  left = (before.crossings.size - count).clamp(0, before.crossings.size)
+  identical(after.start, before.start) and identical(after.crossings, before.crossings[..left])
+}
+
 pub fn Game.respond(edit self, line: Str) -> List<Text> {
   spec typed = command.parse(line, old @party())
 
@@ -47,6 +52,9 @@ pub fn Game.respond(edit self, line: Str) -> List<Text> {
   claim if typed is not :cross(_) | :undo(_) | :restart {
     identical(@route_on(old @puzzle), old @route)
   }
+
+  // Undo takes back the latest crossings, as many as it's told to or else all, and no others.
+  claim if typed is :undo(count) { is_taken_back(old @route, count, @route) }
 
   // Only next, a day's name, a plan or a deal changes the puzzle.
   claim match typed {
@@ -177,10 +185,14 @@ fn Game.hint(self) -> List<Text> {
 }
 
 fn Game.undo(edit self, count: UndoCount) -> List<Text> {
+  claim is_taken_back(old @route, count, @route)
+
   if @route.crossings.is_empty() { return wrapped("There's no crossing to undo.") + @prompt() }
 
   var lines = List<Text>()
-  for _ in 0..count {
+  for done in 0..count {
+    invariant is_taken_back(old @route, done, @route)
+
     undone = @route.undo() else break
     lines.append(wrapped("Took back the crossing of {wording.names(undone.load.list())}."))
   }
