@@ -43,7 +43,15 @@ assert "My best" in play(f"plan 5 {CAST}; best")
 
 # A hint in a lost commute searches again for each crossing that has to be undone.
 assert "Type undo 8 times." in play("p; " * 16 + "hint")
-play("restart")
+
+# Its advice can be typed, and a number of a megabyte is read to its end.
+assert play("undo 8 times").count("Took back") == 8
+assert play("undo " + "0" * 1_000_000 + "2").count("Took back") == 2
+assert play("undo " + "9" * 1_000_000 + "x").startswith("Type undo alone")
+assert "Crossing 1, from block 0" in play("undo " + "9" * 1_000_000)
+
+# A megabyte of doubtful words is offered back with each rider once.
+assert "these:\n  ada case satchel dog\n  ada omar case satchel dog\n" in play("ad cas do sa " * 80_000)
 
 # A plan of a megabyte is read to its end.
 assert play("plan 2 " + "ada 7 " * 170_000 + "zzz").startswith("A plan is 2 to 5 spaces")
