@@ -33,7 +33,7 @@ Type who rides, by name or by first letter. Here's Monday, after `ada priya` and
 - Commuters on the home bank follow the raft down, and carry what they can reach. Other things stay where they were left, and can only be loaded if a rider can walk back to them.
 - The best commute has the fewest crossings, and then the least drift.
 
-The other commands are `undo`, `restart`, `map`, `who`, `hint`, `best`, `next`, a day's name, `help` and `quit`. `undo 2` or `undo 2 times` takes back two crossings, and `undo` or `undo once` takes back one. A number that's more than you've made takes them all back.
+The other commands are `undo`, `restart`, `map`, `who`, `hint`, `best`, `next`, a day's name, `help` and `quit`. `undo 2` or `undo 2 times` takes back two crossings, and `undo` or `undo once` takes back one. A number that's more than you've made takes them all back. If names would make the table of `best` wider than 79 columns, it gives first letters.
 
 Each day keeps its commute until you quit, so you can leave a day and come back to it. Nothing is saved between runs.
 
@@ -66,15 +66,16 @@ The rules of the river are proved for any party from the cast, any raft and any 
 These are proved for any line that you type.
 - Nothing that you type in one puzzle changes another's commute.
 - Only a crossing, `undo` or `restart` changes the commute that you're on. So going to another puzzle and back changes nothing, and no plan or deal, accepted or refused, changes any commute.
+- `undo` takes back just the latest crossings, as many as its number or else all of them. So it leaves the commute as that many single undos would.
 - Only `next`, a day's name, `saturday`, a plan or a deal changes the puzzle. Which puzzle `next`, `saturday` or `deal` picks is only tested.
 - A well-formed plan is accepted just when the program's search finds a way to finish, and otherwise nothing changes. That the search never misses one is only tested.
 - A line with a word that could mean two of the party moves nothing.
 - When a line is read as a crossing, its riders are just those whom it names. A run names the same riders as its letters would one at a time. That a run is understood at all, and is refused as its letters would be, is only tested.
-- A run that's also a name cut short moves nothing, if reading it as the name would leave one of the riders behind.
+- A run that's also a name cut short moves nothing, if reading it as the name would leave one of the riders behind. Only then is a line held to be in doubt, and its two readings have just the riders that it names either way. Printing the question and its offers is only tested.
 
 The proofs leave out the following, which are only tested.
-- Reading a line: splitting it into words, which command or plan it is, and who in today's party each word can mean.
-- Carrying it out: that the game sends the very riders that it read, and that `undo` and `restart` take back the right crossings.
+- Reading a line: splitting it into words, which command or plan it is, the number after `undo`, and who in today's party each word can mean.
+- Carrying it out: that the game sends the very riders that it read, and that `restart` takes back every crossing.
 - Everything that's printed.
 - The facts in src/cast.stet, such as the weights and who can paddle, and that each thing is given its owner's landing.
 
@@ -88,12 +89,14 @@ Most of these tests use a separate, plain model of the rules, in src/model.tests
 - That a plan is accepted exactly when it can be finished, and that its best can't be beaten. On generated parties, an accepted plan's best route is played in the model. Refusals and best scores are compared with the model's search wherever that takes at most 100,000 positions. Beyond that, ten of the largest parties have their scores written out, and generated walks check that the solver's shortcut underrates no crossing.
 - All 300 deals: that they differ, their parties, that the model can play each one's best route, how many crossings that takes, and that half of the first crossings lose. The last two rely on the solver.
 - That each answer comes within two seconds. A script times the built program on the whole cast with every landing at 15, and on every deal played to its finish.
-- Hints and verdicts. The hint is checked in every weekday position that can still be finished, and the verdict in every finished one. The count of undos is checked on each weekday, for a sample of routes that covers a range of lengths and counts.
+- Hints and verdicts. The hint is checked in every weekday position that can still be finished, and the verdict in every finished one. The count of undos is checked on each weekday, for a sample of routes that covers a range of lengths and counts. In generated positions, the hint is typed as it's written.
 - What the player reads. In every position, each allowed crossing is typed into the game, and so is each refused group that has a reason which the day hasn't yet shown. The reasons printed, the prompt and "Stuck!" are compared with the model. The sentences themselves are checked by examples, and for naming all who are at fault.
 - That commands do the right thing to the puzzle's route. Generated sittings mix crossings, undo, restart, plans, deals and changes of day, against a stack of positions for each puzzle. They also check what's printed on going to a puzzle, and when it says that a commute is kept.
 - The picture. The travelers, the raft, its wake and the landings are checked in every position.
 - Reading commands and riders' names, including "briefcase", the briefing and the listing of the best route, by examples.
-- That runs are understood. Every group of the cast is typed in generated orders, together and apart. The answers to runs, and the question about one that could be a name, are checked by examples.
+- That runs are understood. Every group of the cast is typed in generated orders, together and apart. The answers to runs are checked by examples. No word in the briefing's description of a thing, other than "a", may send other riders in any party.
+- The question about a run. Generated lines, in generated weekday positions, have to be asked about just when their two readings differ, and both offers are typed back at the day's start. The line that's offered for any group has to name just that group, in every party.
+- That `best` fits in 79 columns, on generated large parties, at the finish of every deal, and by examples at 79 and 80.
 - Reading a plan, and which flaw is named, by examples. Generated parties have to make the same plan in any order, and read back from the line that's shared.
 
 ## What's checked as it runs
