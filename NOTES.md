@@ -37,7 +37,7 @@ None.
 - Riders' names may be in any case, cut short or repeated, so "a" is always Ada. Commas, "and" and "the" are ignored. "Bicycle" means the bike, and like a day's name has to be typed in full.
 - "Briefcase" has to be typed in full too, and means the briefcase in today's party if there's just one. If there's none, the word is unknown. If there are both, whichever banks they're on and even after the finish, nothing moves, and the game says to type case or satchel.
 - A run is a word of two or more first letters of today's party, in any order or case, with no letter twice, that isn't a rider's full name, `bag` or `bags`. So `dog` is always the dog, and `pla` is a run like any other. It gets the answer that its letters would with spaces between them, and may share a line with names and other runs. Any other word that means nothing is quoted whole as unknown. Commands don't run together.
-- `ad`, `ca`, `cas`, `do` and `sa` can be both a run and a name cut short. Such a word is asked about whenever the two readings of the line would take different riders, whether or not either could cross. Nothing moves. The game gives both meanings of the first such word, and offers two whole lines: the riders with every such word read as a name, and then with every one read as a run. Both have full lowercase names, each once, in the order of "Today there's". If the readings agree, as in `ada ca`, there's no question.
+- `ad`, `ca`, `cas`, `do` and `sa` can be both a run and a name cut short. Such a word is asked about whenever the two readings of the line would take different riders, whether or not either could cross. Nothing moves. The game gives both meanings of the first such word that would add a rider, and offers two whole lines: the riders with every such word read as a name, and then with every one read as a run. Both have full lowercase names, each once, in the order of "Today there's". If the readings agree, as in `ada ca`, there's no question.
 - If several words on a line are unknown or an unclear "briefcase", the first of them decides the answer. They come before any question about a run, and so does "Everyone is across already."
 - `u`, `m`, `w`, `h`, `n`, `q` and `?` are short for undo, map, who, hint, next, quit and help.
 - I can go to any day at any time, and am not asked first. Each day keeps its own commute until the program ends, whether it's under way, stuck or finished. Crossings, `undo`, `restart`, `hint` and `best` act only on the puzzle that I'm on.
