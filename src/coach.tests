@@ -1,5 +1,6 @@
 import ./cast { Piece }
 import ./command
+import ./helpers { flowed }
 import ./model { Model }
 import ./week { Day }
 
@@ -95,7 +96,7 @@ test "every finish gets its own score and the day's best, and is called perfect 
   for position in positions.filter(position => position.model.is_finished()) {
     crossings = position.route.crossings.size
     drift = position.model.block
-    words = verdict(position.route).join(" ").words().list().join(" ")
+    words = flowed(verdict(position.route))
     expect words.contains("Yours {crossings} {drift} My best {best.crossings} {best.drift} ")
     expect words.contains("perfect") == (crossings == best.crossings and drift == best.drift)
 

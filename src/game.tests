@@ -1,21 +1,106 @@
 import ./commute { Bank, Obstacle }
+import ./helpers { flowed }
 import ./model { Draw, Model, Spaces }
 import ./route { Score }
 
+// A game as a test plays it. Tests in other files can't see into a Game, or share methods on one.
+pub type Sitting { game: Game }
+
+pub fn Sitting.new(day: Day) -> Sitting { Sitting { game: Game(day) } }
+
+// Begins partway through a day's commute.
+pub fn Sitting.at(day: Day, route: Route) -> Sitting {
+  Sitting { game: Game { puzzle: :weekday(day), route } }
+}
+
+pub fn Sitting.puzzle(self) -> Puzzle { @game.puzzle }
+
+pub fn Sitting.route(self) -> read Route { @game.route }
+
+pub fn Sitting.party(self) -> List<Piece> { @game.party() }
+
+pub fn Sitting.has_quit(self) -> Bool { @game.has_quit }
+
+pub fn Sitting.respond(edit self, line: Str) -> List<Text> { @game.respond(line) }
+
 // Plays lines that are separated by semicolons, and returns the answer to the last.
-fn Game.play(edit self, lines: Str) -> Text {
+pub fn Sitting.play(edit self, lines: Str) -> Text {
   var answer = List<Text>()
   for line in lines.split(';') { answer = @respond(line) }
   answer.join("\n")
 }
 
-fn play(day: Day, lines: Str) -> Text {
-  var game = Game(day)
+pub fn play(day: Day, lines: Str) -> Text {
+  var game = Sitting(day)
   game.play(lines)
 }
 
+pub fn expected_prompt(puzzle: Puzzle, now: Model, made: Int) -> Text {
+  if now.is_finished() {
+    onward = ["next for Tuesday", "next for Wednesday", "next for Thursday", "next for Friday"]
+    next = if puzzle is :weekday(day) { onward.get(Int(day)) } else { none }
+    return "restart to try again, or {next else "deal for a new puzzle"}."
+  }
+
+  if now.groups().all(group => now.after(group) is none) {
+    return "Stuck! No crossing can be made from here. Type undo or restart."
+  }
+
+  bank = if now.is_across { "office" } else { "home" }
+  "Crossing {made + 1}, from block {now.block} on the {bank} bank, with {now.room} spaces. Who rides?"
+}
+
+// Types the riders' names, checks the answer against the model, and returns where they got to.
+pub fn Sitting.send(edit self, now: Model, riders: [Piece]) -> Model? {
+  before = copy @route()
+  answer = flowed(@respond(riders.map(piece => piece.label).join(" ")))
+  if now.is_finished() {
+    expect answer.starts_with("Everyone is across already.") and @route() == before
+    return none
+  }
+
+  made = before.crossings.size
+  match now.outcome(riders) {
+    :refused(faults) => {
+      [opening, reasons] =
+        answer.split_text("The raft stays where it is.").list() else panic("{answer}")
+      prompt = " {expected_prompt(@puzzle(), now, made)}"
+      expect opening == "" and reasons.ends_with(prompt) and @route() == before
+
+      bullets = reasons.trim_suffix(prompt).split_text(" - ").list()
+      expected = faults.map(fault => wording.obstacle(fault))
+      expect bullets[1..].map(bullet => copy bullet).sorted() == expected.sorted()
+      none
+    }
+    :crossed(next) => {
+      toward = if next.is_across { Bank.office } else { :home }
+      story = wording.crossing(Load(riders), toward)
+      expect story.ends_with("drifts {wording.blocks(next.block - now.block)}.")
+      expect answer.starts_with("{story} {flowed(picture.draw(@route()))}")
+      expect answer.ends_with(expected_prompt(@puzzle(), next, made + 1))
+      expect answer.contains("Everyone is at work") == next.is_finished()
+      expect model.is_same(@route().now(), next)
+      next
+    }
+  }
+}
+
+pub type Picks = List<u8> where it.size <= 6
+
+// Makes an allowed crossing for each pick, until none is left, and returns where they led.
+pub fn Sitting.wander(edit self, start: Model, picks: [u8]) -> Model {
+  var now = start
+  for pick in picks {
+    allowed = now.groups().filter(group => now.after(group) is not none)
+    if allowed.is_empty() or now.is_finished() { break }
+    now = @send(now, allowed[Int(pick) % allowed.size]) else panic("an allowed crossing is refused")
+  }
+
+  now
+}
+
 test "a refusal gives every reason, and leaves the picture as it was" {
-  var game = Game(:wednesday)
+  var game = Sitting(:wednesday)
   before = game.play("map")
   expect game.play("zeke dog bike") == """
     The raft stays where it is.
@@ -40,7 +125,7 @@ test "undo and restart go back" {
 }
 
 test "undo 2 times takes back two crossings, as the hint advises" {
-  var game = Game(:monday)
+  var game = Sitting(:monday)
   expect game.play("omar; omar; hint").contains("Type undo 2 times.")
   expect game.play("undo 2 times")
     == "Took back the crossing of Omar.\nTook back the crossing of Omar.\n{play(:monday, "map")}"
@@ -62,7 +147,7 @@ test "undo with a number tells of each crossing, the latest first, and then show
 
 test "undo with a number leaves every commute as that many single undos would" {
   count = each(1..=7)
-  var game = Game(:tuesday)
+  var game = Sitting(:tuesday)
   _ = game.play("p d; monday; {each("", "ap", "o; o; o", "ap; a; ac; a; ao", "deal 17; a z")}")
   var twin = copy game
   _ = game.play("undo {count}")
@@ -71,7 +156,7 @@ test "undo with a number leaves every commute as that many single undos would" {
 }
 
 test "other words after undo get its usage and the prompt, and change nothing" {
-  var game = Game(:monday)
+  var game = Sitting(:monday)
   prompt = game.play(each("", "ap;"))
   before = game
   expect game.play(each("undo 0", "undo two", "u 1 2", "undo -1"))
@@ -102,13 +187,13 @@ test "with two briefcases, the word moves nothing, whichever banks they're on" {
     (:thursday, "a p z; a; o b; p; a s; a; a p c"),
     (:friday, "a p z s; p"),
   )
-  var game = Game(day)
+  var game = Sitting(day)
   prompt = game.play("{crossings};")
-  before = game.route
+  before = copy game.route()
   expect game.play(each("ada briefcase", "briefcase zzz"))
     == "There are two briefcases today. Type case for Ada's or satchel for Zeke's.\n{prompt}"
   expect game.play("zzz briefcase").starts_with("No rider is called \"zzz\".")
-  expect game.route == before
+  expect game.route() == before
 }
 
 test "runs get the answers that their letters would, when made, refused or after the finish" {
@@ -140,7 +225,7 @@ test "runs get the answers that their letters would, when made, refused or after
       "Ada paddles Zeke, the case and the bike across",
     ),
   )
-  var game = Game(day), twin = Game(day), answer = ""
+  var game = Sitting(day), twin = Sitting(day), answer = ""
   for index, line in runs.split(';').list() {
     answer = game.play(line)
     expect answer == twin.play(spaced.split(';').list()[index]) and game == twin
@@ -207,7 +292,7 @@ test "a run that could be a name cut short is asked about, and moves nothing" {
       "omar zeke gymbag dog",
     ),
   )
-  var game = Game(:monday)
+  var game = Sitting(:monday)
   prompt = game.play("{before};")
   unmoved = game
   expect game.play(line) == "{meanings}. Type one of these:\n  {as_names}\n  {as_runs}\n{prompt}"
@@ -249,7 +334,7 @@ test "bag and bags are unknown words, even where their letters could cross" {
     ("friday", "ada bag", "bag"),
     ("friday", "priya BAGS", "bags"),
   )
-  var game = Game(:monday)
+  var game = Sitting(:monday)
   _ = game.play(before)
   unmoved = game
   expect game.play(line).starts_with("No rider is called \"{word}\". Today there's Ada, Omar,")
@@ -259,8 +344,8 @@ test "bag and bags are unknown words, even where their letters could cross" {
 expect not play(:monday, "\u{1b}[2j").contains("\u{1b}")
 
 test "any line gets an answer, unless it quits" (line: Text) {
-  var game = Game(:monday)
-  expect game.respond(line).is_empty() == game.has_quit
+  var game = Sitting(:monday)
+  expect game.respond(line).is_empty() == game.has_quit()
 }
 
 test "help and who answer without moving anything" {
@@ -279,8 +364,8 @@ test "a finished commute can be undone, and finished again" {
 }
 
 test "following the hints makes a perfect commute" {
-  var game = Game(each(Day.all)), answer = ""
-  while not game.route.now().is_finished() {
+  var game = Sitting(each(Day.all)), answer = ""
+  while not game.route().now().is_finished() {
     hint = game.play("hint")
     answer = game.play(hint.trim_prefix("Send ").cut('.').0)
     expect not answer.contains("stays where it is")
@@ -315,7 +400,7 @@ test "a day comes back as it was left, whether under way, stuck or finished" {
   map = play(day, "{crossings}; map")
   expect map.ends_with(ending)
 
-  var game = Game(day)
+  var game = Sitting(day)
   expect game.play("{crossings}; {away}; {day.title}")
     == "{briefing.today(:weekday(day)).join("\n")}\n{map}"
   expect game.play("hint") == play(day, "{crossings}; hint")
@@ -385,7 +470,7 @@ test "an accepted plan goes to Saturday, whose briefing ends with the plan" {
 }
 
 test "Saturday has a weekday's commands, and no next day" {
-  var game = Game(:monday)
+  var game = Sitting(:monday)
   expect game.play("plan 2 ada 7 case omar 5; hint").starts_with(
     "Send Ada and the case. From here you can finish at block 5, in 3 crossings in\nall."
   )
@@ -398,7 +483,7 @@ test "Saturday has a weekday's commands, and no next day" {
 }
 
 test "a puzzle may take one crossing" {
-  var game = Game(:tuesday)
+  var game = Sitting(:tuesday)
   expect game.play("PLAN 5 satchel z 4 bicycle a 9; hint").contains("in 1 crossing in all.")
   expect game.play("a z b briefcase").contains("A perfect commute")
   expect game.play("who")
@@ -406,7 +491,7 @@ test "a puzzle may take one crossing" {
 }
 
 test "a refused plan leaves a lost commute to be undone and finished" {
-  var game = Game(:monday)
+  var game = Sitting(:monday)
   expect game.play("plan 2 ada 4 omar 1 priya 1; a; hint")
     .starts_with("There's no way to finish from here. Type undo once.")
   expect game.play("plan 2 ada 3 omar 1 priya 1; undo")
@@ -429,14 +514,14 @@ test "best gives riders by their first letters if their names would be too wide"
 }
 
 test "best keeps the names in a table of 79 columns, but not in one of 80" {
-  var game = Game(:monday)
+  var game = Sitting(:monday)
   expect game.play("plan 5 a 14 o 7 p 9 z 15 c b g l s; apzsl; best").lines()[1]
     == "  1 >  Ada case                          1  Ada Priya Zeke satchel lunch      3"
   expect game.play("undo; apzsg; best").lines()[1] == "  1 >  a c            1  a p z s g      4"
 }
 
 test "the whole cast can be planned" {
-  var game = Game(:monday)
+  var game = Sitting(:monday)
   expect game.play("plan 3 a 15 o 15 p 15 z 15 c b g d l s").contains("""
     - Without Ada, Zeke would read the papers in Ada's case.
 
@@ -462,7 +547,7 @@ test "a refused plan gets its reason and the prompt, and changes nothing" {
     ("plan 2 a 15 o 15 p 15 z 15 c b g d l s", "That commute can't be finished."),
     ("plan 4 a 15 o 5 p 7 z 8 c b g d l s", "That commute can't be finished."),
   )
-  var game = Game(:monday)
+  var game = Sitting(:monday)
   prompt = game.play(each("a p;", "plan 2 ada 4 omar 1 priya 1; a;"))
   before = game
   expect game.play(line) == "{reason}\n{prompt}"
@@ -472,7 +557,7 @@ test "a refused plan gets its reason and the prompt, and changes nothing" {
 // Types the plan, and checks that the model can finish it by the best route if it's accepted, and
 // by no route if it's refused. Returns whether it was accepted.
 fn checked_plan(room: Spaces, draw: Draw) -> Bool {
-  var line = "plan {room}", game = Game(:monday), known = Map<Model, Score?>()
+  var line = "plan {room}", game = Sitting(:monday), known = Map<Model, Score?>()
   for ticket in draw.tickets() {
     for thing in ticket.things { line.add(" {thing.name}") }
     line.add(" {ticket.commuter.name} {ticket.landing}")
@@ -481,8 +566,8 @@ fn checked_plan(room: Spaces, draw: Draw) -> Bool {
   start = Model.of(room, draw.tickets())
   answer = game.play(line)
   if answer.starts_with("SATURDAY.") {
-    best = solver.best_finish(game.route) else panic("an accepted plan has no best route")
-    expect model.is_same(game.route.now(), start) and start.is_finished_by(best.crossings)
+    best = solver.best_finish(game.route()) else panic("an accepted plan has no best route")
+    expect model.is_same(game.route().now(), start) and start.is_finished_by(best.crossings)
     return true
   }
 
@@ -512,7 +597,7 @@ test "saturday goes to the latest plan that was accepted" {
 }
 
 test "each Saturday puzzle keeps its commute, however its plan is typed" {
-  var game = Game(:monday)
+  var game = Sitting(:monday)
   under_way = game.play("plan 2 ada 7 case omar 5; a c; saturday")
   expect game.play("plan 2 ada 7 case omar 6")
     == "That commute is kept. To go back to it:\n  plan 2 ada 7 case omar 5\n\n"
@@ -527,7 +612,7 @@ test "a plan that copies a weekday has a commute of its own" {
   copied = "plan 2 ada 7 case omar 5 priya 4"
   monday = "Monday's commute is kept. Type monday to go back to it.\n\n"
   saturday = "Saturday's commute is kept. Type saturday to go back to it.\n\n"
-  var game = Game(:monday)
+  var game = Sitting(:monday)
   expect game.play("a p; {copied}") == monday + play(:monday, copied)
   expect game.play("a c; monday") == saturday + play(:monday, "a p; monday")
   expect game.play("saturday") == monday + play(:monday, "{copied}; a c; saturday")
@@ -569,7 +654,7 @@ test "a dealt puzzle keeps its commute, however it's come back to" {
 }
 
 test "a refused deal gets the prompt, and changes nothing" {
-  var game = Game(:friday)
+  var game = Sitting(:friday)
   prompt = game.play(each("", "deal 17; a z;"))
   before = game
   expect game.play(each("deal 0", "deal 301", "deal dog", "deal 1 2"))
@@ -581,59 +666,6 @@ expect play(:friday, "a p z s; p; o l b; a; a p c g; p; p d; next") == """
   There's no next day. Type deal for a new puzzle, or a day's name.
   Type best to see my route, restart to try again, or deal for a new puzzle.
   """
-
-// Joins lines as the player reads them, whichever way they were wrapped.
-fn flowed(lines: [Text]) -> Text { lines.join(" ").words().list().join(" ") }
-
-fn expected_prompt(puzzle: Puzzle, now: Model, made: Int) -> Text {
-  if now.is_finished() {
-    onward = ["next for Tuesday", "next for Wednesday", "next for Thursday", "next for Friday"]
-    next = if puzzle is :weekday(day) { onward.get(Int(day)) } else { none }
-    return "restart to try again, or {next else "deal for a new puzzle"}."
-  }
-
-  if now.groups().all(group => now.after(group) is none) {
-    return "Stuck! No crossing can be made from here. Type undo or restart."
-  }
-
-  bank = if now.is_across { "office" } else { "home" }
-  "Crossing {made + 1}, from block {now.block} on the {bank} bank, with {now.room} spaces. Who rides?"
-}
-
-// Types the riders' names, checks the answer against the model, and returns where they got to.
-fn Game.send(edit self, now: Model, riders: [Piece]) -> Model? {
-  before = @route
-  answer = flowed(@respond(riders.map(piece => piece.label).join(" ")))
-  if now.is_finished() {
-    expect answer.starts_with("Everyone is across already.") and @route == before
-    return none
-  }
-
-  made = before.crossings.size
-  match now.outcome(riders) {
-    :refused(faults) => {
-      [opening, reasons] =
-        answer.split_text("The raft stays where it is.").list() else panic("{answer}")
-      prompt = " {expected_prompt(@puzzle, now, made)}"
-      expect opening == "" and reasons.ends_with(prompt) and @route == before
-
-      bullets = reasons.trim_suffix(prompt).split_text(" - ").list()
-      expected = faults.map(fault => wording.obstacle(fault))
-      expect bullets[1..].map(bullet => copy bullet).sorted() == expected.sorted()
-      none
-    }
-    :crossed(next) => {
-      toward = if next.is_across { Bank.office } else { :home }
-      story = wording.crossing(Load(riders), toward)
-      expect story.ends_with("drifts {wording.blocks(next.block - now.block)}.")
-      expect answer.starts_with("{story} {flowed(picture.draw(@route))}")
-      expect answer.ends_with(expected_prompt(@puzzle, next, made + 1))
-      expect answer.contains("Everyone is at work") == next.is_finished()
-      expect model.is_same(@route.now(), next)
-      next
-    }
-  }
-}
 
 // Typing every group in every position would take minutes. So a group is typed if it's allowed, or
 // if its refusal has a reason that the day hasn't yet shown from that bank.
@@ -650,7 +682,7 @@ test "in every position of the week, the answer to a crossing tells the truth" {
         for fault in faults { shown.add((now.is_across, fault)) }
       }
 
-      var game = Game { puzzle: :weekday(day), route: position.route }
+      var game = Sitting.at(day, position.route)
       _ = game.send(now, riders)
     }
   }
@@ -720,7 +752,7 @@ test "a sitting agrees with a plain stack of positions for each puzzle" (
   steps: Steps,
 ) {
   set_time_limit(120s)
-  var game = Game(first_day), puzzle = Puzzle.weekday(first_day), latest: Puzzle? = none
+  var game = Sitting(first_day), puzzle = Puzzle.weekday(first_day), latest: Puzzle? = none
   var stacks = Map<Puzzle, Stack>()
   for step in steps {
     edit stack = stacks.get_or_insert(puzzle, Stack(puzzle))
@@ -789,9 +821,9 @@ test "a sitting agrees with a plain stack of positions for each puzzle" (
     }
 
     today = stacks.get(puzzle) else Stack(puzzle)
-    expect game.puzzle == puzzle
-      and model.is_same(game.route.now(), today.now)
-      and not game.has_quit
+    expect game.puzzle() == puzzle
+      and model.is_same(game.route().now(), today.now)
+      and not game.has_quit()
     expect answer.ends_with(expected_prompt(puzzle, today.now, today.past.size))
   }
 }
@@ -839,7 +871,7 @@ test "a question offers both readings of the whole line, and typing either sends
   day: Day,
   words: Words,
 ) {
-  var game = Game(day)
+  var game = Sitting(day)
   readings = Readings(words, game.party())
   answer = game.respond(readings.line)
   if not answer[0].contains("could mean") { return }
@@ -853,26 +885,12 @@ test "a question offers both readings of the whole line, and typing either sends
   expect not flowed(game.respond(offer)).contains("could mean") and game == twin
 }
 
-type Picks = List<u8> where it.size <= 6
-
-// Makes an allowed crossing for each pick, until none is left, and returns where they led.
-fn Game.wander(edit self, start: Model, picks: [u8]) -> Model {
-  var now = start
-  for pick in picks {
-    allowed = now.groups().filter(group => now.after(group) is not none)
-    if allowed.is_empty() or now.is_finished() { break }
-    now = @send(now, allowed[Int(pick) % allowed.size]) else panic("an allowed crossing is refused")
-  }
-
-  now
-}
-
 test "a line is asked about just when its readings differ, and is otherwise taken as it's meant" (
   day: Day,
   picks: Picks,
   words: Words,
 ) {
-  var game = Game(day)
+  var game = Sitting(day)
   now = game.wander(Model(day), picks)
   readings = Readings(words, game.party())
   var twin = copy game
@@ -891,14 +909,14 @@ test "any hint can be typed as it's written, and leads to where the day can be f
   picks: Picks,
 ) {
   set_time_limit(120s)
-  var game = Game(day)
+  var game = Sitting(day)
   if game.wander(Model(day), picks).is_finished() { return }
 
-  before = game.route
+  before = copy game.route()
   hint = game.play("hint").trim_prefix("There's no way to finish from here. ")
   advice = hint.strip_prefix("Send ") else hint.strip_prefix("Type ") else panic("{hint}")
   _ = game.play(advice.cut('.').0)
-  expect game.route != before and solver.best_finish(game.route) is not none
+  expect game.route() != before and solver.best_finish(game.route()) is not none
 }
 
 // Lines are longest when most of the cast comes, and has the room and the time for big loads.
@@ -912,7 +930,7 @@ test "the answers fit in 79 columns, even with big loads" (
   picks: Picks,
 ) {
   set_time_limit(300s)
-  var line = "plan {room}", game = Game(:monday)
+  var line = "plan {room}", game = Sitting(:monday)
   for index, piece in Piece.all {
     if piece.is_commuter() {
       line.add(" {piece.name} {landings[index]}")
@@ -922,7 +940,7 @@ test "the answers fit in 79 columns, even with big loads" (
   }
 
   var printed = game.respond(line)
-  :saturday(planned) = game.puzzle else return
+  :saturday(planned) = game.puzzle() else return
 
   // After a few crossings at random, send the riders whose names are longest.
   now = game.wander(Model.of(planned.room, planned.tickets), picks)
