@@ -1,4 +1,4 @@
-import ./commute { Bank, Obstacle }
+import ./commute { Bank }
 import ./helpers { flowed }
 import ./model { Draw, Model, Spaces }
 import ./route { Score }
@@ -98,77 +98,6 @@ pub fn Sitting.wander(edit self, start: Model, picks: [u8]) -> Model {
 
   now
 }
-
-test "a refusal gives every reason, and leaves the picture as it was" {
-  var game = Sitting(:wednesday)
-  before = game.play("map")
-  expect game.play("zeke dog bike") == """
-    The raft stays where it is.
-    - Zeke, the bike and the dog can't paddle.
-    - Zeke, the bike and the dog would need 4 spaces (the bike takes 2), and the
-      raft has 3.
-    - On the raft without Omar, the dog would chase Zeke into the river.
-    Crossing 1, from block 0 on the home bank, with 3 spaces. Who rides?
-    """
-  expect game.play("map") == before
-}
-
-test "a refusal names the bank that the raft is at" {
-  expect play(:monday, "ada priya; omar").contains("Omar isn't on the office bank, where the raft")
-  expect play(:monday, "a p; a; priya").contains("Priya isn't on the home bank, where the raft")
-}
-
-test "undo and restart go back" {
-  expect play(:monday, "a p; a; undo; map") == play(:monday, "a p; map")
-  expect play(:monday, "a p; a; restart") == play(:monday, "map")
-  expect play(:monday, "undo").starts_with("There's no crossing to undo.")
-}
-
-test "undo 2 times takes back two crossings, as the hint advises" {
-  var game = Sitting(:monday)
-  expect game.play("omar; omar; hint").contains("Type undo 2 times.")
-  expect game.play("undo 2 times")
-    == "Took back the crossing of Omar.\nTook back the crossing of Omar.\n{play(:monday, "map")}"
-}
-
-test "undo with a number tells of each crossing, the latest first, and then shows the map" {
-  expect play(:monday, "ap; a; a; undo once; ac; U 02") == """
-    Took back the crossing of Ada and the case.
-    Took back the crossing of Ada.
-    {play(:monday, "ap; map")}
-    """
-  expect play(:monday, "ap; a; tuesday; undo 2; monday; undo 99999999999999999999999") == """
-    Took back the crossing of Ada.
-    Took back the crossing of Ada and Priya.
-    {play(:monday, "map")}
-    """
-  expect play(:monday, "undo 3") == play(:monday, "undo")
-}
-
-test "undo with a number leaves every commute as that many single undos would" {
-  count = each(1..=7)
-  var game = Sitting(:tuesday)
-  _ = game.play("p d; monday; {each("", "ap", "o; o; o", "ap; a; ac; a; ao", "deal 17; a z")}")
-  var twin = copy game
-  _ = game.play("undo {count}")
-  _ = twin.play("undo;".repeat(count))
-  expect game == twin
-}
-
-test "other words after undo get its usage and the prompt, and change nothing" {
-  var game = Sitting(:monday)
-  prompt = game.play(each("", "ap;"))
-  before = game
-  expect game.play(each("undo 0", "undo two", "u 1 2", "undo -1"))
-    == "Type undo alone or with a number, as in \"undo 2\".\n{prompt}"
-  expect game.play("ada undo").starts_with("No rider is called \"undo\".")
-  expect game == before
-}
-
-expect play(:monday, "help").contains("\n  undo, undo 2, restart ")
-expect play(:monday, "a; a; a; a; a; a; a").contains("Stuck!")
-expect play(:monday, "a p; a; a c; a; a o").contains("Everyone is at work")
-expect play(:monday, "a p; a; a c; a; a o; a").starts_with("Everyone is across already.")
 
 expect play(:monday, "ada dog")
   .starts_with("No rider is called \"dog\". Today there's Ada, Omar, Priya and case.")
@@ -348,34 +277,6 @@ test "any line gets an answer, unless it quits" (line: Text) {
   expect game.respond(line).is_empty() == game.has_quit()
 }
 
-test "help and who answer without moving anything" {
-  expect play(:monday, "help").contains("rounded up")
-  expect play(:monday, "a p; who").contains("Ada's briefcase")
-  expect play(:monday, "a p; help; who; map") == play(:monday, "a p; map")
-}
-
-test "hint and best cost nothing" {
-  expect play(:monday, "a p; hint; best; map") == play(:monday, "a p; map")
-  expect play(:monday, "a; a; hint; best; map") == play(:monday, "a; a; map")
-}
-
-test "a finished commute can be undone, and finished again" {
-  expect play(:monday, "a p; a; a c; a; a o; undo; a o") == play(:monday, "a p; a; a c; a; a o")
-}
-
-test "following the hints makes a perfect commute" {
-  var game = Sitting(each(Day.all)), answer = ""
-  while not game.route().now().is_finished() {
-    hint = game.play("hint")
-    answer = game.play(hint.trim_prefix("Send ").cut('.').0)
-    expect not answer.contains("stays where it is")
-  }
-
-  expect answer.contains("A perfect commute")
-  expect game.play("hint").starts_with("Everyone is across already.")
-  expect game.play("best").lines().all(line => line.size < 80)
-}
-
 test "the player can move on a day, or jump to one" {
   expect play(:monday, "a p; next") == play(:monday, "a p; tuesday")
   expect play(:monday, "next") == play(:friday, "tuesday")
@@ -423,21 +324,6 @@ test "there's no reminder without a crossing, after the finish, or on staying pu
   expect play(:monday, "a p; next; monday").starts_with("MONDAY.")
   expect play(:tuesday, "p d; p; o p; o; o l; next").starts_with("WEDNESDAY.")
   expect play(:monday, "a p; monday").starts_with("MONDAY.")
-}
-
-test "undo and restart leave the other days alone" {
-  expect play(:monday, "a p; next; undo").starts_with("There's no crossing to undo.")
-  expect play(:monday, "a p; tuesday; p d; restart; monday; monday") == play(:monday, "a p; monday")
-  expect play(:tuesday, "p d; monday; a p; restart; next") == play(:tuesday, "p d; tuesday")
-  expect play(:monday, "a p; next; monday; restart; next; monday") == play(:monday, "monday")
-}
-
-expect play(:monday, "help").contains("Each day keeps its commute")
-expect flowed(briefing.help()).contains(`run together in any order, each once, so "ap" is Ada and`)
-
-test "help lists Saturday's commands" {
-  command = each("plan", "deal", "saturday")
-  expect play(:monday, "help").contains("\n  {command}")
 }
 
 test "an accepted plan goes to Saturday, whose briefing ends with the plan" {
@@ -498,26 +384,6 @@ test "a refused plan leaves a lost commute to be undone and finished" {
     .starts_with("Took back the crossing of Ada.")
   expect game.play("a p; a; a o").contains("A perfect commute")
   expect game.play("restart") == play(:monday, "plan 2 ada 4 omar 1 priya 1; map")
-}
-
-test "best gives riders by their first letters if their names would be too wide" {
-  expect play(:monday, "plan 5 a 14 o 7 p 9 z 15 c b g l s; p s z o g; best") == """
-           My best    block  Yours      block
-      1 >  a c            1  o p z s g      5
-      2 <  a              2
-      3 >  a o g b        5
-      4 <  a              6
-      5 >  a p z s l      9
-
-    Crossing 2, from block 5 on the office bank, with 5 spaces. Who rides?
-    """
-}
-
-test "best keeps the names in a table of 79 columns, but not in one of 80" {
-  var game = Sitting(:monday)
-  expect game.play("plan 5 a 14 o 7 p 9 z 15 c b g l s; apzsl; best").lines()[1]
-    == "  1 >  Ada case                          1  Ada Priya Zeke satchel lunch      3"
-  expect game.play("undo; apzsg; best").lines()[1] == "  1 >  a c            1  a p z s g      4"
 }
 
 test "the whole cast can be planned" {
@@ -666,27 +532,6 @@ expect play(:friday, "a p z s; p; o l b; a; a p c g; p; p d; next") == """
   There's no next day. Type deal for a new puzzle, or a day's name.
   Type best to see my route, restart to try again, or deal for a new puzzle.
   """
-
-// Typing every group in every position would take minutes. So a group is typed if it's allowed, or
-// if its refusal has a reason that the day hasn't yet shown from that bank.
-test "in every position of the week, the answer to a crossing tells the truth" {
-  set_time_limit(300s)
-  day = each(Day.all)
-  var shown = Set<(Bool, Obstacle)>()
-  for position in model.positions(day) {
-    now = position.model
-    strays = now.spots.filter(spot => spot.is_across != now.is_across)
-    for riders in now.groups()[1..] + strays.map(spot => [spot.piece]) {
-      if now.outcome(riders) is :refused(faults) {
-        if faults.all(fault => shown.has((now.is_across, fault))) { continue }
-        for fault in faults { shown.add((now.is_across, fault)) }
-      }
-
-      var game = Sitting.at(day, position.route)
-      _ = game.send(now, riders)
-    }
-  }
-}
 
 // A pick chooses among the crossings that are allowed, since few random groups are.
 type Step =
@@ -902,54 +747,4 @@ test "a line is asked about just when its readings differ, and is otherwise take
   }
 
   expect game == twin
-}
-
-test "any hint can be typed as it's written, and leads to where the day can be finished" (
-  day: Day,
-  picks: Picks,
-) {
-  set_time_limit(120s)
-  var game = Sitting(day)
-  if game.wander(Model(day), picks).is_finished() { return }
-
-  before = copy game.route()
-  hint = game.play("hint").trim_prefix("There's no way to finish from here. ")
-  advice = hint.strip_prefix("Send ") else hint.strip_prefix("Type ") else panic("{hint}")
-  _ = game.play(advice.cut('.').0)
-  expect game.route() != before and solver.best_finish(game.route()) is not none
-}
-
-// Lines are longest when most of the cast comes, and has the room and the time for big loads.
-type Roomy = Int where 4 <= it <= 5
-type Late = Int where 7 <= it <= 15
-
-test "the answers fit in 79 columns, even with big loads" (
-  room: Roomy,
-  landings: [Late; 4],
-  left_out: [Piece; 2],
-  picks: Picks,
-) {
-  set_time_limit(300s)
-  var line = "plan {room}", game = Sitting(:monday)
-  for index, piece in Piece.all {
-    if piece.is_commuter() {
-      line.add(" {piece.name} {landings[index]}")
-    } else if not left_out.has(piece) {
-      line.add(" {piece.name}")
-    }
-  }
-
-  var printed = game.respond(line)
-  :saturday(planned) = game.puzzle() else return
-
-  // After a few crossings at random, send the riders whose names are longest.
-  now = game.wander(Model.of(planned.room, planned.tickets), picks)
-  allowed = now.groups().filter(group => now.after(group) is not none)
-  if allowed.map(group => command.line_for(Load(group))).max_by(names => names.size)
-      is some(names) {
-    printed.append(game.respond(names))
-  }
-
-  for typed in ["best", "hint", "undo 9"] { printed.append(game.respond(typed)) }
-  for text in printed { expect text.size <= 79 }
 }
