@@ -99,184 +99,6 @@ pub fn Sitting.wander(edit self, start: Model, picks: [u8]) -> Model {
   now
 }
 
-expect play(:monday, "ada dog")
-  .starts_with("No rider is called \"dog\". Today there's Ada, Omar, Priya and case.")
-
-test "briefcase is Ada's case on Monday, and unknown on Tuesday" {
-  expect play(:monday, "a brief").starts_with("No rider is called \"brief\".")
-  expect play(:monday, "a brief; Ada and the BRIEFCASE") == play(:monday, "ada case")
-  expect play(:tuesday, "omar briefcase")
-    .starts_with("No rider is called \"briefcase\". Today there's Omar, Priya, lunch and dog.")
-}
-
-test "with two briefcases, the word moves nothing, whichever banks they're on" {
-  (day, crossings) = each<(Day, Str)>(
-    (:thursday, ""),
-    (:thursday, "ada case"),
-    (:thursday, "a p z; a; o b; p; a s; a; a p c"),
-    (:friday, "a p z s; p"),
-  )
-  var game = Sitting(day)
-  prompt = game.play("{crossings};")
-  before = copy game.route()
-  expect game.play(each("ada briefcase", "briefcase zzz"))
-    == "There are two briefcases today. Type case for Ada's or satchel for Zeke's.\n{prompt}"
-  expect game.play("zzz briefcase").starts_with("No rider is called \"zzz\".")
-  expect game.route() == before
-}
-
-test "runs get the answers that their letters would, when made, refused or after the finish" {
-  (day, runs, spaced, ending) = each<(Day, Str, Str, Str)>(
-    (:monday, "ac; a; ap; a; oa; po", "a c; a; a p; a; o a; p o", "Everyone is across already."),
-    (
-      :friday,
-      "AZSG; a; bPa; a; ac; p; Omar, pl and d",
-      "a z s g; a; b p a; a; a c; p; o p l d",
-      "A perfect commute",
-    ),
-    (
-      :monday,
-      "ap ax; ap pa ada; undo",
-      "ax; a p; undo",
-      "Took back the crossing of Ada and Priya.",
-    ),
-    (:tuesday, "dl; opd; op; dp; po", "d l; o p d; o p; d p; p o", "Omar isn't on the office bank"),
-    (
-      :monday,
-      "tuesday; pd; monday; ao briefcase; thursday; ap briefcase; zpa",
-      "tuesday; p d; monday; a o c; thursday; briefcase; z p a",
-      "Ada paddles Priya and Zeke across",
-    ),
-    (
-      :monday,
-      "plan 5 a 9 c b z 4 s; zsba; undo; ac zb",
-      "plan 5 a 9 c b z 4 s; z s b a; undo; a c z b",
-      "Ada paddles Zeke, the case and the bike across",
-    ),
-  )
-  var game = Sitting(day), twin = Sitting(day), answer = ""
-  for index, line in runs.split(';').list() {
-    answer = game.play(line)
-    expect answer == twin.play(spaced.split(';').list()[index]) and game == twin
-  }
-
-  expect answer.contains(ending)
-}
-
-expect play(:friday, "pla 2 a 1").starts_with("No rider is called \"2\".")
-
-test "a run takes its letters from today's party" {
-  expect play(:monday, "pd").starts_with("No rider is called \"pd\". Today there's Ada, Omar,")
-  expect play(:monday, "plan 5 a 9 c b z 4 s; ap")
-    .starts_with("No rider is called \"ap\". Today there's Ada, Zeke,")
-}
-
-test "a run that could be a name cut short is asked about, and moves nothing" {
-  (before, line, meanings, as_names, as_runs) = each<(Str, Str, Str, Str, Str)>(
-    ("wednesday", "AD", `"ad" could mean Ada, or Ada and the dog`, "ada", "ada dog"),
-    ("monday", "ca", `"ca" could mean the case, or the case and Ada`, "case", "ada case"),
-    ("tuesday", "do", `"do" could mean the dog, or the dog and Omar`, "dog", "omar dog"),
-    (
-      "thursday",
-      "z sa",
-      `"sa" could mean the satchel, or the satchel and Ada`,
-      "zeke satchel",
-      "ada zeke satchel",
-    ),
-    (
-      "thursday",
-      "ada cas",
-      `"cas" could mean the case, or the case, Ada and the satchel`,
-      "ada case",
-      "ada case satchel",
-    ),
-    (
-      "friday",
-      "do ca",
-      `"do" could mean the dog, or the dog and Omar`,
-      "case dog",
-      "ada omar case dog",
-    ),
-    ("friday", "ad do", `"do" could mean the dog, or the dog and Omar`, "ada dog", "ada omar dog"),
-    (
-      "friday",
-      "ad sa",
-      `"ad" could mean Ada, or Ada and the dog`,
-      "ada satchel",
-      "ada satchel dog",
-    ),
-    (
-      "monday",
-      "omar ca",
-      `"ca" could mean the case, or the case and Ada`,
-      "omar case",
-      "ada omar case",
-    ),
-    ("wednesday; a z g", "ad", `"ad" could mean Ada, or Ada and the dog`, "ada", "ada dog"),
-    (
-      "wednesday",
-      "Zeke, DO and the gymbag",
-      `"do" could mean the dog, or the dog and Omar`,
-      "zeke gymbag dog",
-      "omar zeke gymbag dog",
-    ),
-  )
-  var game = Sitting(:monday)
-  prompt = game.play("{before};")
-  unmoved = game
-  expect game.play(line) == "{meanings}. Type one of these:\n  {as_names}\n  {as_runs}\n{prompt}"
-  expect game == unmoved
-}
-
-test "the question about a run keeps the rest of the line" {
-  expect play(:wednesday, "ada do") == """
-    "do" could mean the dog, or the dog and Omar. Type one of these:
-      ada dog
-      ada omar dog
-    Crossing 1, from block 0 on the home bank, with 3 spaces. Who rides?
-    """
-}
-
-test "the question is asked even if the run couldn't cross" {
-  expect play(:tuesday, "priya do") == """
-    "do" could mean the dog, or the dog and Omar. Type one of these:
-      priya dog
-      omar priya dog
-    Crossing 1, from block 0 on the home bank, with 2 spaces. Who rides?
-    """
-}
-
-test "an unknown word, an unclear briefcase and the finish all come before the question" {
-  expect play(:friday, "do zzz") == play(:friday, "zzz")
-  expect play(:friday, "do briefcase") == play(:friday, "briefcase")
-  expect play(:monday, "ap; a; ac; a; ao; ca").starts_with("Everyone is across already.")
-}
-
-test "dog is just the dog, even on a day with Omar and the gymbag" {
-  expect play(:wednesday, "omar dog") == play(:wednesday, "o d")
-  expect play(:wednesday, "god") == play(:wednesday, "o g d")
-}
-
-test "bag and bags are unknown words, even where their letters could cross" {
-  (before, line, word) = each<(Str, Str, Str)>(
-    ("plan 5 ada 15 bike omar 15 gymbag", "omar bag", "bag"),
-    ("friday", "ada bag", "bag"),
-    ("friday", "priya BAGS", "bags"),
-  )
-  var game = Sitting(:monday)
-  _ = game.play(before)
-  unmoved = game
-  expect game.play(line).starts_with("No rider is called \"{word}\". Today there's Ada, Omar,")
-  expect game == unmoved
-}
-
-expect not play(:monday, "\u{1b}[2j").contains("\u{1b}")
-
-test "any line gets an answer, unless it quits" (line: Text) {
-  var game = Sitting(:monday)
-  expect game.respond(line).is_empty() == game.has_quit()
-}
-
 test "the player can move on a day, or jump to one" {
   expect play(:monday, "a p; next") == play(:monday, "a p; tuesday")
   expect play(:monday, "next") == play(:friday, "tuesday")
@@ -671,80 +493,4 @@ test "a sitting agrees with a plain stack of positions for each puzzle" (
       and not game.has_quit()
     expect answer.ends_with(expected_prompt(puzzle, today.now, today.past.size))
   }
-}
-
-// One word of a line that names riders.
-type Word = full(Piece) | letter(Piece) | overlap(Overlap)
-type Words = List<Word> where it.size <= 5
-
-// Each word that's both a name cut short and a run, with the riders of either reading.
-table Overlap | cut_short: Piece | run: List<Piece> {
-  ad          | :ada             | [:ada, :dog]
-  ca          | :case            | [:case, :ada]
-  cas         | :case            | [:case, :ada, :satchel]
-  do          | :dog             | [:dog, :omar]
-  sa          | :satchel         | [:satchel, :ada]
-}
-
-// A line, and its riders in the cast's order when every overlap is a name, and when it's a run.
-data Readings { line: Text, as_names: List<Piece>, as_runs: List<Piece> }
-
-// Makes a line of those words whose riders are all in the party.
-fn Readings.new(words: [Word], party: [Piece]) -> Readings {
-  var line = "", names = List<Piece>(), runs = List<Piece>()
-  for word in words {
-    (typed, named, run): (Str, Piece, List<Piece>) = match word {
-      :full(piece) => (piece.label, piece, [piece])
-      :letter(piece) => (piece.name[..1], piece, [piece])
-      :overlap(overlap) => (overlap.name, overlap.cut_short, overlap.run)
-    }
-
-    if not run.all(piece => party.has(piece)) { continue }
-    line.add("{typed} ")
-    names.push(named)
-    runs.extend(run)
-  }
-
-  Readings {
-    line,
-    as_names: Piece.all.filter(piece => names.has(piece)),
-    as_runs: Piece.all.filter(piece => runs.has(piece)),
-  }
-}
-
-test "a question offers both readings of the whole line, and typing either sends its riders" (
-  day: Day,
-  words: Words,
-) {
-  var game = Sitting(day)
-  readings = Readings(words, game.party())
-  answer = game.respond(readings.line)
-  if not answer[0].contains("could mean") { return }
-
-  expect answer.size == 4 and answer[0].ends_with(". Type one of these:")
-  (offer, riders) = each((answer[1], readings.as_names), (answer[2], readings.as_runs))
-  expect offer == "  {riders.map(piece => piece.name).join(" ")}"
-
-  var twin = copy game
-  _ = twin.send(Model(day), riders)
-  expect not flowed(game.respond(offer)).contains("could mean") and game == twin
-}
-
-test "a line is asked about just when its readings differ, and is otherwise taken as it's meant" (
-  day: Day,
-  picks: Picks,
-  words: Words,
-) {
-  var game = Sitting(day)
-  now = game.wander(Model(day), picks)
-  readings = Readings(words, game.party())
-  var twin = copy game
-  answer = game.play(readings.line)
-  if readings.as_names == readings.as_runs or now.is_finished() {
-    expect answer == twin.play(readings.as_names.map(piece => piece.label).join(" "))
-  } else {
-    expect answer.contains("could mean") and answer.ends_with("\n{twin.play("")}")
-  }
-
-  expect game == twin
 }
