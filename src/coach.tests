@@ -8,7 +8,7 @@ fn played(day: Day, lines: Str) -> Route {
   var route = Route(day.start())
   party = route.start.travelers.map(traveler => traveler.piece)
   for line in lines.split(';') {
-    :cross(load) = command.parse(line, party) else panic("{line} isn't a crossing")
+    :riders(:sure(load)) = command.parse(line, party) else panic("{line} isn't a crossing")
     route.cross(load)
   }
 
@@ -68,7 +68,8 @@ test "wherever the day can still be finished, the hint is a step toward the best
     expect promise
       == " From here you can finish at block {best.drift}, in {best.crossings} crossings in all."
 
-    :cross(load) = command.parse(advice.trim_prefix("Send "), Piece.all) else panic("no riders")
+    :riders(:sure(load)) =
+      command.parse(advice.trim_prefix("Send "), Piece.all) else panic("no riders")
     next = position.model.after(load.list()) else panic("the hinted crossing is refused")
     left = best.crossings - position.route.crossings.size - 1
     expect next.best(edit known) == Score { crossings: left, drift: best.drift }

@@ -3,13 +3,14 @@ import printf
 import ./briefing
 import ./cast { Piece }
 import ./coach
-import ./command { Command, Doubt, UndoCount }
+import ./command { Command, UndoCount }
 import ./deals
 import ./load { Load }
 import ./page { bullet, gap, wrapped }
 import ./picture
 import ./plan { Plan }
 import ./puzzle { Puzzle }
+import ./riders { Doubt }
 import ./route { Route }
 import ./solver
 import ./week { Day }
@@ -49,7 +50,7 @@ pub fn Game.respond(edit self, line: Str) -> List<Text> {
   }
 
   // Only a crossing, undo or restart changes the commute of the puzzle that it's typed in.
-  claim if typed is not :cross(_) | :undo(_) | :restart {
+  claim if typed is not :riders(:sure(_)) | :undo(_) | :restart {
     identical(@route_on(old @puzzle), old @route)
   }
 
@@ -69,8 +70,8 @@ pub fn Game.respond(edit self, line: Str) -> List<Text> {
   }
 
   match command.parse(line, @party()) {
-    :cross(load) => @cross(load)
-    :doubtful(doubt) => @ask(doubt)
+    :riders(:sure(load)) => @cross(load)
+    :riders(:doubtful(doubt)) => @ask(doubt)
     :undo(count) => @undo(count)
     :flawed_undo => wrapped("Type undo alone or with a number, as in \"undo 2\".") + @prompt()
     :restart => {
@@ -102,13 +103,13 @@ pub fn Game.respond(edit self, line: Str) -> List<Text> {
       []
     }
     :blank => @prompt()
-    :unknown(word) => {
+    :riders(:unknown(word)) => {
       labels = wording.listed(@party().map(piece => piece.label))
       wrapped(
         "No rider is called \"{printf.replace_control_chars(word)}\". Today there's {labels}. For the commands, type help."
       ) + @prompt()
     }
-    :unclear => {
+    :riders(:two_briefcases) => {
       wrapped("There are two briefcases today. Type case for Ada's or satchel for Zeke's.")
         + @prompt()
     }
@@ -175,7 +176,7 @@ fn Game.cross(edit self, load: Load) -> List<Text> {
 fn Game.ask(self, doubt: Doubt) -> List<Text> {
   if @route.now().is_finished() { return wrapped("Everyone is across already.") + @prompt() }
 
-  offers = [doubt.as_names, doubt.as_runs].map(load => "  {command.line_for(load)}")
+  offers = [doubt.as_names, doubt.as_runs].map(load => "  {riders.line_for(load)}")
   wrapped(wording.name_or_run(doubt.run)) + offers + @prompt()
 }
 

@@ -1,9 +1,9 @@
 // Keeping the answers within the terminal's width.
 import ../cast { Piece }
-import ../command
 import ../game { Picks, Sitting, play }
 import ../load { Load }
 import ../model { Model }
+import ../riders
 
 test "best gives riders by their first letters if their names would be too wide" {
   expect play(:monday, "plan 5 a 14 o 7 p 9 z 15 c b g l s; p s z o g; best") == """
@@ -51,8 +51,7 @@ test "the answers fit in 79 columns, even with big loads" (
   // After a few crossings at random, send the riders whose names are longest.
   now = game.wander(Model.of(planned.room, planned.tickets), picks)
   allowed = now.groups().filter(group => now.after(group) is not none)
-  if allowed.map(group => command.line_for(Load(group))).max_by(names => names.size)
-      is some(names) {
+  if allowed.map(group => riders.line_for(Load(group))).max_by(names => names.size) is some(names) {
     printed.append(game.respond(names))
   }
 
