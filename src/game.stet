@@ -177,7 +177,7 @@ fn Game.ask(self, doubt: Doubt) -> List<Text> {
   if @route.now().is_finished() { return wrapped("Everyone is across already.") + @prompt() }
 
   offers = [doubt.as_names, doubt.as_runs].map(load => "  {riders.line_for(load)}")
-  wrapped(wording.name_or_run(doubt.run)) + offers + @prompt()
+  wrapped(wording.doubtful(doubt.word)) + offers + @prompt()
 }
 
 fn Game.hint(self) -> List<Text> {

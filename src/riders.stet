@@ -8,66 +8,70 @@ pub type Riders =
   | unknown(word: Text)
   | two_briefcases  // "Briefcase" is the only word that could mean two of the party.
 
-// A line whose riders depend on whether some of its words are names cut short or runs. `run` is the
-// first of those words that makes a difference.
-pub data Doubt { run: List<Piece>, as_names: Load, as_runs: Load }
+// A word such as "do", which is both a run and the name of the run's first rider, cut short.
+pub data DoubtfulWord { text: Text, run: List<Piece> }
+
+// A line whose riders depend on whether its doubtful words are read as names or as runs. `word` is
+// the first of them that makes a difference.
+pub data Doubt { word: DoubtfulWord, as_names: Load, as_runs: Load }
 
 // Each word is a name, which may be cut short, or a run of first letters.
 pub fn read(words: [Str], party: [Piece]) -> Riders {
   // The riders are just those whom the words name, and a run names them by its letters.
   claim if result is :sure(load) {
-    every piece: Piece { load.has(piece) == is_named(piece, words, party) }
+    every piece: Piece { load.has(piece) == rides_as_runs(piece, words, party) }
   }
 
   // They're never sure if reading a run as a name would leave one of them behind.
   claim if result is :sure(load) {
     every piece: Piece {
-      if load.has(piece) { is_surely_named(piece, words, party) }
+      if load.has(piece) { rides_as_names(piece, words, party) }
     }
   }
 
   // A doubt has both readings of the whole line.
   claim if result is :doubtful(doubt) {
     every piece: Piece {
-      doubt.as_names.has(piece) == is_surely_named(piece, words, party)
-        and doubt.as_runs.has(piece) == is_named(piece, words, party)
+      doubt.as_names.has(piece) == rides_as_names(piece, words, party)
+        and doubt.as_runs.has(piece) == rides_as_runs(piece, words, party)
     }
   }
 
-  // They differ by a rider of the run that's asked about.
+  // They differ by a rider of the word that's asked about.
   claim if result is :doubtful(doubt) {
-    any piece in doubt.run { doubt.as_runs.has(piece) and not doubt.as_names.has(piece) }
+    any piece in doubt.word.run { doubt.as_runs.has(piece) and not doubt.as_names.has(piece) }
   }
 
   // A line whose words each have a meaning is sure or in doubt, and any other is neither.
   claim (result is :sure(_) | :doubtful(_)) == every word in words { is_understood(word, party) }
 
-  var riders = List<Piece>(), overlaps = List<List<Piece>>()  // These runs are also names.
+  var riders = List<Piece>(), doubtful = List<DoubtfulWord>()
   for at, word in words {
     invariant every piece: Piece {
-      (riders.has(piece) or overlaps.any(run => run.has(piece)))
-        == is_named(piece, words[..at], party)
+      (riders.has(piece) or doubtful.any(other => other.run.has(piece)))
+        == rides_as_runs(piece, words[..at], party)
     }
 
     invariant every piece: Piece {
-      riders.has(piece) == is_surely_named(piece, words[..at], party)
+      riders.has(piece) == rides_as_names(piece, words[..at], party)
     }
 
     if party.count(piece => piece.is_called(word)) > 1 { return :two_briefcases }
     if party.first_where(piece => piece.is_called(word)) is some(piece) {
       riders.push(piece)
-      if run_of(word, party) is some(run) { overlaps.push(run) }
+      if run_of(word, party) is some(run) { doubtful.push_unique(DoubtfulWord { text: word, run }) }
     } else {
       riders.append(run_of(word, party) else return :unknown(word))
     }
   }
 
   as_names = Load(riders)
-  first = overlaps.first_where(run => run.any(piece => not as_names.has(piece)))
+  first = doubtful.first_where(word => word.run.any(piece => not as_names.has(piece)))
     else return :sure(as_names)
-  as_runs =
-    Load(Piece.all.filter(piece => riders.has(piece) or overlaps.any(run => run.has(piece))))
-  :doubtful(Doubt { run: first, as_names, as_runs })
+  as_runs = Load(
+    Piece.all.filter(piece => riders.has(piece) or doubtful.any(other => other.run.has(piece)))
+  )
+  :doubtful(Doubt { word: first, as_names, as_runs })
 }
 
 // Returns the riders of a run, which is two or more of the party's first letters with none twice.
@@ -116,14 +120,15 @@ spec fn is_understood(word: Str, party: [Piece]) -> Bool {
   called == 1 or (called == 0 and is_run(word, party))
 }
 
-spec fn is_named(piece: Piece, words: [Str], party: [Piece]) -> Bool {
+// Here a doubtful word is read as a run.
+spec fn rides_as_runs(piece: Piece, words: [Str], party: [Piece]) -> Bool {
   party.has(piece) and any word in words {
     if is_run(word, party) { word.bytes.has(piece.first_letter()) } else { piece.is_called(word) }
   }
 }
 
-// Here a word is only read as a run if it's nobody's name.
-spec fn is_surely_named(piece: Piece, words: [Str], party: [Piece]) -> Bool {
+// Here it's read as a name, so a word is only a run if it's nobody's name.
+spec fn rides_as_names(piece: Piece, words: [Str], party: [Piece]) -> Bool {
   party.has(piece) and any word in words {
     piece.is_called(word)
       or (word.bytes.has(piece.first_letter())

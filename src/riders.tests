@@ -63,8 +63,8 @@ test "every group's letters mean the same together as apart, in any order" (seed
       Riders.sure(Load([:dog]))
     } else if word == "bag" or word == "bags" {
       :unknown(word)
-    } else if overlaps.has(word) {
-      doubt_about(group)
+    } else if Doubtful.from_name(word) is not none {
+      doubt_about(word, group)
     } else {
       spaced
     }
@@ -104,26 +104,28 @@ test "no word that the briefing uses for a thing is taken for other riders, in a
   }
 }
 
-// Each word that's both a name cut short and a run, with the run's riders.
-const overlaps: Map<Text, List<Piece>> = Map.of_pairs<Text, List<Piece>>([
-  ("ad", [:ada, :dog]),
-  ("ca", [:case, :ada]),
-  ("cas", [:case, :ada, :satchel]),
-  ("do", [:dog, :omar]),
-  ("sa", [:satchel, :ada]),
-])
+// Each word that's both a name cut short and a run, with the riders of either reading.
+pub table Doubtful | as_name: Piece | as_run: List<Piece> {
+  ad               | :ada           | [:ada, :dog]
+  ca               | :case          | [:case, :ada]
+  cas              | :case          | [:case, :ada, :satchel]
+  do               | :dog           | [:dog, :omar]
+  sa               | :satchel       | [:satchel, :ada]
+}
 
-// Returns the doubt about a line that's just this run.
-fn doubt_about(run: List<Piece>) -> Riders {
-  :doubtful(Doubt { run, as_names: Load(run[..1]), as_runs: Load(run) })
+// Returns the doubt about a line that's just this word.
+fn doubt_about(text: Str, run: [Piece]) -> Riders {
+  word = DoubtfulWord { text, run }
+  :doubtful(Doubt { word, as_names: Load(run[..1]), as_runs: Load(run) })
 }
 
 test "every start of a name means that piece and no other, unless it's a run too" {
   piece = each(Piece.all)
   for size in 1..=piece.label.size {
     word = piece.label[..size]
-    if overlaps.get(word.lower_ascii()) is some(run) {
-      expect typed(word, Piece.all) == doubt_about(run)
+    if Doubtful.from_name(word.lower_ascii()) is some(doubtful) {
+      run = doubtful.as_run
+      expect typed(word, Piece.all) == doubt_about(doubtful.name, run)
       expect typed(word, Piece.all.filter(other => other != run[run.size - 1]))
         == :sure(Load([piece]))
     } else {
@@ -139,7 +141,7 @@ test "there's no doubt if the line takes the same riders either way" {
 
 test "the first word in doubt is asked about, once every word is known" {
   expect typed("a ca do sa", Piece.all) == :doubtful(Doubt {
-    run: [:dog, :omar],
+    word: DoubtfulWord { text: "do", run: [:dog, :omar] },
     as_names: Load([:ada, :case, :dog, :satchel]),
     as_runs: Load([:ada, :case, :dog, :omar, :satchel]),
   })

@@ -3,6 +3,7 @@ import ./cast { Clash, Piece }
 import ./commute { Bank, Obstacle }
 import ./load { Load }
 import ./plan { Flaw }
+import ./riders { DoubtfulWord }
 
 pub fn name(piece: Piece) -> Text {
   if piece.is_commuter() { piece.label } else { "the {piece.label}" }
@@ -66,8 +67,6 @@ pub fn flaw(flaw: Flaw) -> Text {
   })
 }
 
-// Asks about a run that's also its first rider's name, cut short.
-pub fn name_or_run(run: [Piece]) -> Text {
-  word = run.map(piece => "{Char(piece.first_letter())}").join("")
-  "\"{word}\" could mean {name(run[0])}, or {names(run)}. Type one of these:"
+pub fn doubtful(word: DoubtfulWord) -> Text {
+  "\"{word.text}\" could mean {name(word.run[0])}, or {names(word.run)}. Type one of these:"
 }

@@ -3,6 +3,7 @@ import ../cast { Piece }
 import ../game { Picks, Sitting, play }
 import ../helpers { flowed }
 import ../model { Model }
+import ../riders { Doubtful }
 import ../week { Day }
 
 test "a run that could be a name cut short is asked about, and moves nothing" {
@@ -87,19 +88,11 @@ test "an unknown word, an unclear briefcase and the finish all come before the q
 }
 
 // One word of a line that names riders.
-type Word = full(Piece) | letter(Piece) | overlap(Overlap)
+type Word = full(Piece) | letter(Piece) | doubtful(Doubtful)
 type Words = List<Word> where it.size <= 5
 
-// Each word that's both a name cut short and a run, with the riders of either reading.
-table Overlap | cut_short: Piece | run: List<Piece> {
-  ad          | :ada             | [:ada, :dog]
-  ca          | :case            | [:case, :ada]
-  cas         | :case            | [:case, :ada, :satchel]
-  do          | :dog             | [:dog, :omar]
-  sa          | :satchel         | [:satchel, :ada]
-}
-
-// A line, and its riders in the cast's order when every overlap is a name, and when it's a run.
+// A line, and its riders in the cast's order when its doubtful words are names, and when they're
+// runs.
 data Readings { line: Text, as_names: List<Piece>, as_runs: List<Piece> }
 
 // Makes a line of those words whose riders are all in the party.
@@ -109,7 +102,7 @@ fn Readings.new(words: [Word], party: [Piece]) -> Readings {
     (typed, named, run): (Str, Piece, List<Piece>) = match word {
       :full(piece) => (piece.label, piece, [piece])
       :letter(piece) => (piece.name[..1], piece, [piece])
-      :overlap(overlap) => (overlap.name, overlap.cut_short, overlap.run)
+      :doubtful(doubtful) => (doubtful.name, doubtful.as_name, doubtful.as_run)
     }
 
     if not run.all(piece => party.has(piece)) { continue }
