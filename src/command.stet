@@ -27,9 +27,8 @@ pub type Command =
 
 pub type UndoCount = Int where it >= 1
 
-// No short form here may be the start of a piece's name.
+// These commands are one word, with nothing after it.
 table keyword(word: Str) -> Command? {
-  "undo" or "u"            => :undo(1)
   "restart"                => :restart
   "map" or "m"             => :map
   "hint" or "h"            => :hint
@@ -38,13 +37,11 @@ table keyword(word: Str) -> Command? {
   "help" or "rules" or "?" => :help
   "next" or "n"            => :next
   "saturday"               => :saturday
-  "deal"                   => :deal(none)
   "quit" or "q" or "exit"  => :quit
   else                     => none
 }
 
-// A line is a keyword, a day, a plan, a deal or an undo with its number, or else the riders to
-// send.
+// A line that's no command names riders. So no command's short form may be the start of a name.
 pub fn parse(line: Str, party: [Piece]) -> Command {
   // A word that could mean two riders never makes a crossing.
   claim if result is :riders(:sure(_)) {
@@ -58,28 +55,22 @@ pub fn parse(line: Str, party: [Piece]) -> Command {
 
   tidy = tidied(line)
   words = words_of(tidy)
-  if words.is_empty() { return :blank }
-  if words is [word] and keyword(word) is some(command) { return command }
-  if words is [word] and Day.from_name(word) is some(day) { return :play(day) }
-  if words[0] == "plan" {
-    return Command.plan(plan.read(words[1..])) catch flaw { :flawed_plan(flaw) }
+  match words {
+    [] => :blank
+    ["undo" | "u", ..] => :undo(undo_count(words[1..]) else return :flawed_undo)
+    ["plan", ..] => Command.plan(plan.read(words[1..])) catch flaw { :flawed_plan(flaw) }
+    ["deal"] => :deal(none)
+    ["deal", ..] => :deal(deal_number(words[1..]) else return :flawed_deal)
+    [word] if keyword(word) is some(command) => command
+    [word] if Day.from_name(word) is some(day) => :play(day)
+    else => :riders(riders.read(words, party))
   }
-
-  if keyword(words[0]) is some(:undo(_)) {
-    return :undo(undo_count(words[1..]) else return :flawed_undo)
-  }
-
-  if words[0] == "deal" {
-    return :deal(deal_number(words[1..]) else return :flawed_deal)
-  }
-
-  :riders(riders.read(words, party))
 }
 
 // A number that's too large for a Size is read as the largest, which no route's length can pass.
 fn undo_count(words: [Str]) -> UndoCount? {
   match words {
-    ["once"] => 1
+    [] | ["once"] => 1
     [digits] | [digits, "times"] => UndoCount.of(try digits.parse_size_clamped())
     else => none
   }
@@ -90,6 +81,8 @@ fn deal_number(words: [Str]) -> deals.Number? {
   deals.Number.of(try digits.parse_digits(10))
 }
 
+// The words borrow from this text, which saves copying each one of a long line. So the caller has
+// to hold it, and `words_of` is a second step.
 fn tidied(line: Str) -> Text { line.lower_ascii().replace(",", " ") }
 
 fn words_of(tidy: Str) -> List<Str> { tidy.words().filter(word => word != "and" and word != "the") }
