@@ -1,16 +1,17 @@
 // One sitting at the game. It takes the player's lines and answers with lines to print.
-import printf
+//
+// It chooses what to do, and words nothing itself. The rules and each day's briefing are in
+// briefing.stet, what the solver has to say is in coach.stet, and the rest is in wording.stet.
 import ./briefing
 import ./cast { Piece }
 import ./coach
 import ./command { Command, UndoCount }
 import ./deals
 import ./load { Load }
-import ./page { bullet, gap, wrapped }
+import ./page { gap, wrapped }
 import ./picture
 import ./plan { Plan }
 import ./puzzle { Puzzle }
-import ./riders { Doubt }
 import ./route { Route }
 import ./solver
 import ./week { Day }
@@ -57,7 +58,7 @@ pub fn Game.respond(edit self, line: Str) -> List<Text> {
   // Undo takes back the latest crossings, as many as it's told to or else all, and no others.
   claim if typed is :undo(count) { is_taken_back(old @route, count, @route) }
 
-  // Only next, a day's name, a plan or a deal changes the puzzle.
+  // Only next, a day's name, saturday, a plan or a deal changes the puzzle.
   claim match typed {
     :play(day) => @puzzle == :weekday(day)
     :next => @puzzle
@@ -70,54 +71,72 @@ pub fn Game.respond(edit self, line: Str) -> List<Text> {
   }
 
   match command.parse(line, @party()) {
+    :riders(:sure(_) | :doubtful(_)) | :hint if @is_finished() => @say(wording.already_across)
     :riders(:sure(load)) => @cross(load)
-    :riders(:doubtful(doubt)) => @ask(doubt)
+    :riders(:doubtful(doubt)) => wording.question(doubt) + @prompt()
+    :riders(:unknown(word)) => @say(wording.unknown(word, @party()))
+    :riders(:two_briefcases) => @say(wording.two_briefcases)
     :undo(count) => @undo(count)
-    :flawed_undo => wrapped("Type undo alone or with a number, as in \"undo 2\".") + @prompt()
-    :restart => {
-      @route = Route(@puzzle.start())
-      @scene()
-    }
+    :flawed_undo => @say(wording.undo_usage)
+    :restart => @restart()
     :map => @scene()
-    :who => briefing.today(@puzzle) + gap() + @prompt()
-    :hint => @hint()
-    :best => coach.side_by_side(@route) + gap() + @prompt()
-    :help => briefing.help() + gap() + @prompt()
-    :next => if @puzzle.next_day() is some(day) {
-      @go_to(:weekday(day))
-    } else {
-      wrapped("There's no next day. Type deal for a new puzzle, or a day's name.") + @prompt()
-    }
+    :who => @show(briefing.today(@puzzle))
+    :hint => @say(coach.hint(@route))
+    :best => @show(coach.side_by_side(@route))
+    :help => @show(briefing.help())
+    :next => @go_to_next_day()
     :play(day) => @go_to(:weekday(day))
-    :saturday => if @latest_plan is some(plan) {
-      @go_to(:saturday(plan))
-    } else {
-      wrapped("Saturday has no puzzle yet. Type deal, or plan your own.") + @prompt()
-    }
+    :saturday => @go_to_saturday()
     :plan(plan) => @try_plan(plan)
-    :flawed_plan(flaw) => wrapped(wording.flaw(flaw)) + @prompt()
+    :flawed_plan(flaw) => @say(wording.flaw(flaw))
     :deal(number) => @deal(number else @next_deal)
-    :flawed_deal => wrapped("Type deal and a number from 1 to {deals.count}.") + @prompt()
-    :quit => {
-      @has_quit = true
-      []
-    }
+    :flawed_deal => @say(wording.deal_usage)
+    :quit => @quit()
     :blank => @prompt()
-    :riders(:unknown(word)) => {
-      labels = wording.listed(@party().map(piece => piece.label))
-      wrapped(
-        "No rider is called \"{printf.replace_control_chars(word)}\". Today there's {labels}. For the commands, type help."
-      ) + @prompt()
-    }
-    :riders(:two_briefcases) => {
-      wrapped("There are two briefcases today. Type case for Ada's or satchel for Zeke's.")
-        + @prompt()
-    }
   }
 }
 
+// Lists today's party in the cast's order, and not by ticket. Passing through a Load sorts it.
 fn Game.party(self) -> List<Piece> {
   Load(@route.start.travelers.map(traveler => traveler.piece)).list()
+}
+
+fn Game.is_finished(self) -> Bool { @route.now().is_finished() }
+
+fn Game.cross(edit self, load: Load) -> List<Text> {
+  @route.cross(load) catch refusal { return wording.refusal(refusal) + @prompt() }
+  wrapped(wording.crossing(load, @route.now().raft.bank)) + @scene()
+}
+
+fn Game.undo(edit self, count: UndoCount) -> List<Text> {
+  claim is_taken_back(old @route, count, @route)
+
+  if @route.crossings.is_empty() { return @say(wording.nothing_to_undo) }
+
+  var lines = List<Text>()
+  for done in 0..count {
+    invariant is_taken_back(old @route, done, @route)
+
+    undone = @route.undo() else break
+    lines.append(wrapped(wording.took_back(undone.load)))
+  }
+
+  lines + @scene()
+}
+
+fn Game.restart(edit self) -> List<Text> {
+  @route = Route(@puzzle.start())
+  @scene()
+}
+
+fn Game.go_to_next_day(edit self) -> List<Text> {
+  day = @puzzle.next_day() else return @say(wording.no_next_day)
+  @go_to(:weekday(day))
+}
+
+fn Game.go_to_saturday(edit self) -> List<Text> {
+  plan = @latest_plan else return @say(wording.no_saturday)
+  @go_to(:saturday(plan))
 }
 
 fn Game.try_plan(edit self, plan: Plan) -> List<Text> {
@@ -128,16 +147,14 @@ fn Game.try_plan(edit self, plan: Plan) -> List<Text> {
     @puzzle == :saturday(plan) and @latest_plan == plan
   }
 
-  if solver.best_finish(Route(plan.start())) is none {
-    return wrapped("That commute can't be finished.") + @prompt()
-  }
+  if solver.best_finish(Route(plan.start())) is none { return @say(wording.hopeless_plan) }
 
   @go_to_plan(plan)
 }
 
 fn Game.deal(edit self, number: deals.Number) -> List<Text> {
   @next_deal = deals.after(number)
-  wrapped("Puzzle {number}.") + gap() + @go_to_plan(deals.plan_of(number))
+  wrapped(wording.dealt(number)) + gap() + @go_to_plan(deals.plan_of(number))
 }
 
 fn Game.go_to_plan(edit self, plan: Plan) -> List<Text> {
@@ -149,7 +166,7 @@ fn Game.go_to(edit self, puzzle: Puzzle) -> List<Text> {
   claim @puzzle == puzzle
   claim every other: Puzzle { identical(@route_on(other), (old self).route_on(other)) }
 
-  is_under_way = not @route.crossings.is_empty() and not @route.now().is_finished()
+  is_under_way = not @route.crossings.is_empty() and not @is_finished()
   reminder = if puzzle != @puzzle and is_under_way {
     briefing.way_back(@puzzle, puzzle) + gap()
   } else {
@@ -162,68 +179,24 @@ fn Game.go_to(edit self, puzzle: Puzzle) -> List<Text> {
   reminder + briefing.today(puzzle) + @scene()
 }
 
-fn Game.cross(edit self, load: Load) -> List<Text> {
-  if @route.now().is_finished() { return wrapped("Everyone is across already.") + @prompt() }
-
-  @route.cross(load) catch refusal {
-    reasons = refusal.obstacles.flat_map(obstacle => bullet(wording.obstacle(obstacle)))
-    return wrapped("The raft stays where it is.") + reasons + @prompt()
-  }
-
-  wrapped(wording.crossing(load, @route.now().raft.bank)) + @scene()
+fn Game.quit(edit self) -> List<Text> {
+  @has_quit = true
+  []
 }
 
-fn Game.ask(self, doubt: Doubt) -> List<Text> {
-  if @route.now().is_finished() { return wrapped("Everyone is across already.") + @prompt() }
+// Answers with a sentence or two, and then the prompt.
+fn Game.say(self, sentences: Str) -> List<Text> { wrapped(sentences) + @prompt() }
 
-  offers = [doubt.as_names, doubt.as_runs].map(load => "  {riders.line_for(load)}")
-  wrapped(wording.doubtful(doubt.word)) + offers + @prompt()
-}
-
-fn Game.hint(self) -> List<Text> {
-  if @route.now().is_finished() { return wrapped("Everyone is across already.") + @prompt() }
-  wrapped(coach.hint(@route)) + @prompt()
-}
-
-fn Game.undo(edit self, count: UndoCount) -> List<Text> {
-  claim is_taken_back(old @route, count, @route)
-
-  if @route.crossings.is_empty() { return wrapped("There's no crossing to undo.") + @prompt() }
-
-  var lines = List<Text>()
-  for done in 0..count {
-    invariant is_taken_back(old @route, done, @route)
-
-    undone = @route.undo() else break
-    lines.append(wrapped("Took back the crossing of {wording.names(undone.load.list())}."))
-  }
-
-  lines + @scene()
-}
+// Answers with lines that are already laid out, and sets the prompt apart from them.
+fn Game.show(self, take lines: List<Text>) -> List<Text> { lines + gap() + @prompt() }
 
 fn Game.scene(self) -> List<Text> {
-  verdict = if @route.now().is_finished() { coach.verdict(@route) } else { [] }
+  verdict = if @is_finished() { coach.verdict(@route) } else { [] }
   gap() + picture.draw(@route) + gap() + verdict + @prompt()
 }
 
 fn Game.prompt(self) -> List<Text> {
-  now = @route.now()
-  if now.is_finished() {
-    onward = if @puzzle.next_day() is some(day) {
-      "next for {day.title}"
-    } else {
-      "deal for a new puzzle"
-    }
-
-    return wrapped("Type best to see my route, restart to try again, or {onward}.")
-  }
-
-  if not solver.can_move(now) {
-    return wrapped("Stuck! No crossing can be made from here. Type undo or restart.")
-  }
-
-  number = @route.crossings.size + 1
-  wrapped(
-    "Crossing {number}, from block {now.raft.block} on {wording.bank_name(now.raft.bank)}, with {now.room} spaces. Who rides?"
-  )
+  if @is_finished() { return wrapped(wording.onward(@puzzle.next_day())) }
+  if not solver.can_move(@route.now()) { return wrapped(wording.stuck) }
+  wrapped(wording.who_rides(@route.crossings.size + 1, @route.now()))
 }

@@ -1,9 +1,13 @@
-// Puts crossings and refusals into the player's words.
+// Puts the game's prompts and its answers to each command into the player's words.
+import printf
 import ./cast { Clash, Piece }
-import ./commute { Bank, Obstacle }
+import ./commute { Bank, Commute, Obstacle, Refusal }
+import ./deals
 import ./load { Load }
+import ./page { bullet, wrapped }
 import ./plan { Flaw }
-import ./riders { DoubtfulWord }
+import ./riders { Doubt }
+import ./week { Day }
 
 pub fn name(piece: Piece) -> Text {
   if piece.is_commuter() { piece.label } else { "the {piece.label}" }
@@ -19,9 +23,43 @@ pub fn listed(items: [Text]) -> Text {
 
 pub fn blocks(count: Int) -> Text { count.with_noun("block", "blocks") }
 
-pub fn bank_name(bank: Bank) -> Text { "the {bank.name} bank" }
+fn bank_name(bank: Bank) -> Text { "the {bank.name} bank" }
 
 fn capitalized(sentence: Str) -> Text { "{sentence[..1].upper_ascii()}{sentence[1..]}" }
+
+// Prompts
+
+pub fn who_rides(number: Int, now: Commute) -> Text {
+  "Crossing {number}, from block {now.raft.block} on {bank_name(now.raft.bank)}, with {now.room} spaces. Who rides?"
+}
+
+pub const stuck = "Stuck! No crossing can be made from here. Type undo or restart."
+
+pub fn onward(next_day: Day?) -> Text {
+  next = if next_day is some(day) { "next for {day.title}" } else { "deal for a new puzzle" }
+  "Type best to see my route, restart to try again, or {next}."
+}
+
+// Naming the riders
+
+pub fn unknown(word: Str, party: [Piece]) -> Text {
+  labels = listed(party.map(piece => piece.label))
+  "No rider is called \"{printf.replace_control_chars(word)}\". Today there's {labels}. For the commands, type help."
+}
+
+pub const two_briefcases =
+  "There are two briefcases today. Type case for Ada's or satchel for Zeke's."
+
+pub fn question(doubt: Doubt) -> List<Text> {
+  word = doubt.word
+  meanings = "\"{word.text}\" could mean {name(word.run[0])}, or {names(word.run)}."
+  offers = [doubt.as_names, doubt.as_runs].map(load => "  {riders.line_for(load)}")
+  wrapped("{meanings} Type one of these:") + offers
+}
+
+// Crossings
+
+pub const already_across = "Everyone is across already."
 
 pub table trouble(clash: Clash) -> Str {
   :dog_eats_lunch  => "the dog would eat Priya's lunch"
@@ -36,6 +74,11 @@ pub fn crossing(load: Load, toward: Bank) -> Text {
   way = if toward is :office { "across" } else { "back" }
   trip = if others.is_empty() { "{way} alone" } else { "{names(others)} {way}" }
   "{name(paddler)} paddles {trip}: {load.kg()} kg at {paddler.stroke} kg a block drifts {blocks(load.drift(paddler))}."
+}
+
+pub fn refusal(refusal: Refusal) -> List<Text> {
+  reasons = refusal.obstacles.flat_map(cause => bullet(obstacle(cause)))
+  wrapped("The raft stays where it is.") + reasons
 }
 
 pub fn obstacle(obstacle: Obstacle) -> Text {
@@ -59,14 +102,26 @@ pub fn obstacle(obstacle: Obstacle) -> Text {
   })
 }
 
+// Undoing
+
+pub fn took_back(load: Load) -> Text { "Took back the crossing of {names(load.list())}." }
+
+pub const nothing_to_undo = "There's no crossing to undo."
+pub const undo_usage = "Type undo alone or with a number, as in \"undo 2\"."
+
+// Changing puzzles
+
+pub const no_next_day = "There's no next day. Type deal for a new puzzle, or a day's name."
+pub const no_saturday = "Saturday has no puzzle yet. Type deal, or plan your own."
+pub const hopeless_plan = "That commute can't be finished."
+pub const deal_usage = "Type deal and a number from 1 to {deals.count}."
+
+pub fn dealt(number: deals.Number) -> Text { "Puzzle {number}." }
+
 pub fn flaw(flaw: Flaw) -> Text {
   capitalized(match flaw {
     :malformed => "a plan is 2 to 5 spaces, commuters with landings from 1 to 15, and any things, as in \"plan 2 ada 7 case omar 5\"."
     :listed_twice(piece) => "{name(piece)} is listed twice."
     :no_owner(thing) => "{name(thing)} can't come without {name(thing.owner())}."
   })
-}
-
-pub fn doubtful(word: DoubtfulWord) -> Text {
-  "\"{word.text}\" could mean {name(word.run[0])}, or {names(word.run)}. Type one of these:"
 }
