@@ -57,8 +57,7 @@ test "at least half of a puzzle's allowed first crossings leave no way to finish
   for number in first..first + 100 {
     dealt = plan_of(number)
     start = dealt.start()
-    now = Model.of(dealt.room, dealt.tickets)
-    allowed = now.groups().count(group => now.after(group) is not none)
+    allowed = Model.of(dealt.room, dealt.tickets).allowed_groups().size
 
     loads = solver.loads_that_fit(start)
     var hopes = Outlook(start.travelers, loads)

@@ -43,7 +43,7 @@ pub fn expected_prompt(puzzle: Puzzle, now: Model, made: Int) -> Text {
     return "restart to try again, or {next else "deal for a new puzzle"}."
   }
 
-  if now.groups().all(group => now.after(group) is none) {
+  if now.allowed_groups().is_empty() {
     return "Stuck! No crossing can be made from here. Type undo or restart."
   }
 
@@ -92,9 +92,9 @@ pub type Picks = List<u8> where it.size <= 6
 pub fn Sitting.wander(edit self, start: Model, picks: [u8]) -> Model {
   var now = start
   for pick in picks {
-    allowed = now.groups().filter(group => now.after(group) is not none)
-    if allowed.is_empty() or now.is_finished() { break }
-    now = @send(now, allowed[Int(pick) % allowed.size]) else panic("an allowed crossing is refused")
+    if now.is_finished() { break }
+    riders = now.pick(pick) else break
+    now = @send(now, riders) else panic("an allowed crossing is refused")
   }
 
   now

@@ -186,6 +186,16 @@ pub fn Model.groups(self) -> List<List<Piece>> {
   groups
 }
 
+pub fn Model.allowed_groups(self) -> List<List<Piece>> {
+  @groups().filter(group => @after(group) is not none)
+}
+
+// Lets a generated number choose among the allowed groups, since few random groups are allowed.
+pub fn Model.pick(self, choice: u8) -> List<Piece>? {
+  allowed = @allowed_groups()
+  if allowed.is_empty() { none } else { allowed[Int(choice) % allowed.size] }
+}
+
 // Lists some groups that aren't all on the raft's bank: each piece that's absent, and the whole
 // cast.
 fn Model.absentees(self) -> List<List<Piece>> {

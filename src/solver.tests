@@ -70,9 +70,8 @@ test "for any party, the solver agrees with trying every route" (
   var route = Route(start), now = Model.of(room, draw.tickets()), known = Map<Model, Score?>()
   var visited: List<(Route, Model)> = [(route, now)]
   for pick in walk {
-    allowed = now.groups().filter(group => now.after(group) is not none)
-    if now.is_finished() or allowed.is_empty() { break }
-    riders = allowed[Int(pick) % allowed.size]
+    if now.is_finished() { break }
+    riders = now.pick(pick) else break
     route.cross(Load(riders))
     now = now.after(riders) else panic("an allowed crossing is refused")
     visited.push((route, now))

@@ -9,7 +9,6 @@ import ../puzzle { Puzzle }
 import ../week { Day }
 import ../wording
 
-// A pick chooses among the crossings that are allowed, since few random groups are.
 type Step =
   | allowed(pick: u8)
   | group(picks: [u8; 3])
@@ -47,19 +46,18 @@ fn Sample.puzzle(self) -> Puzzle { :saturday(plan.read(@shared.words().list())) 
 
 // Returns those whom the step tries to send from this position, if it's a crossing.
 fn Step.riders(self, now: Model) -> List<Piece> {
-  var riders = List<Piece>()
-  if self is :allowed(pick) {
-    allowed = now.groups().filter(group => now.after(group) is not none)
-    if not allowed.is_empty() { riders = allowed[Int(pick) % allowed.size] }
-  }
+  match self {
+    :allowed(pick) => now.pick(pick) else []
+    :group(picks) => {
+      var riders = List<Piece>()
+      for pick in picks {
+        riders.push_unique(now.spots[Int(pick) % now.spots.size].piece)
+      }
 
-  if self is :group(picks) {
-    for pick in picks {
-      riders.push_unique(now.spots[Int(pick) % now.spots.size].piece)
+      riders
     }
+    else => []
   }
-
-  riders
 }
 
 // Returns the command that the step types. A crossing is followed by a look at the map.

@@ -50,10 +50,8 @@ test "the answers fit in 79 columns, even with big loads" (
 
   // After a few crossings at random, send the riders whose names are longest.
   now = game.wander(Model.of(planned.room, planned.tickets), picks)
-  allowed = now.groups().filter(group => now.after(group) is not none)
-  if allowed.map(group => riders.line_for(Load(group))).max_by(names => names.size) is some(names) {
-    printed.append(game.respond(names))
-  }
+  lines = now.allowed_groups().map(group => riders.line_for(Load(group)))
+  if lines.max_by(names => names.size) is some(names) { printed.append(game.respond(names)) }
 
   for typed in ["best", "hint", "undo 9"] { printed.append(game.respond(typed)) }
   for text in printed { expect text.size <= 79 }
