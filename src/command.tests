@@ -1,3 +1,5 @@
+import ./helpers { plan_from }
+
 expect parse(" Undo ", Piece.all) == :undo(1)
 expect parse("Friday", Piece.all) == :play(:friday)
 expect parse(" \t", Piece.all) == :blank
@@ -20,7 +22,7 @@ test "each command is known by its name, and by its short form" {
 
 test "plan and saturday are typed in full, and plan begins its line" {
   expect parse("Saturday", Piece.all) == :saturday
-  expect parse("Plan, 2 and the dog, OMAR 3", [:ada]) == :plan(plan.read(["2", "omar", "3", "dog"]))
+  expect parse("Plan, 2 and the dog, OMAR 3", [:ada]) == :plan(plan_from("2 omar 3 dog"))
   expect parse("plan", Piece.all) == :flawed_plan(:malformed)
   expect parse("satur", Piece.all) == :riders(:unknown("satur"))
   expect parse("saturday ada", Piece.all) == :riders(:unknown("saturday"))

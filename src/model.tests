@@ -2,6 +2,7 @@
 // copy of the cast's numbers, and takes only each puzzle's tickets and room from the code.
 import ./cast { Clash, Piece }
 import ./commute { Bank, Commute, Obstacle, Place, Ticket, Traveler }
+import ./helpers { reasons_against }
 import ./load { Load }
 import ./route { Crossing, Route, Score }
 import ./solver
@@ -264,11 +265,6 @@ pub fn positions_of(room: Int, tickets: [Ticket]) -> List<Position> {
   }
 
   found
-}
-
-fn reasons_against(commute: Commute, riders: [Piece]) -> List<Obstacle> {
-  _ = commute.after(Load(riders)) catch refusal { return refusal.obstacles }
-  []
 }
 
 pub fn is_same(commute: Commute, model: Model) -> Bool {

@@ -1,5 +1,5 @@
+import ./helpers { plan_from }
 import ./model { Draw, Spaces }
-import ./plan
 import ./solver
 
 // Walks from the start, and checks at each position that every crossing which the rules allow is
@@ -40,5 +40,5 @@ test "for the whole cast, the outlook underrates no crossing" {
   set_time_limit(120s)
   line = "{each(2..=5)} a 15 c b o 15 g d p 15 l z 15 s"
   walk = each<List<u8>>([0, 0, 9, 1, 40, 2], [200, 3, 77, 5, 130, 0], [31, 8, 255, 0, 18, 1])
-  check_walk(plan.read(line.words().list()).start(), walk)
+  check_walk(plan_from(line).start(), walk)
 }

@@ -1,13 +1,12 @@
 import random
+import ./helpers { cast_groups, plan_from }
 import ./model { Draw }
 
-fn typed(line: Str) -> Plan { read(line.words().list()) }
+expect plan_from("2 omar 5 ada 7 case").line() == "plan 2 ada 7 case omar 5"
+expect plan_from("5 satchel z 4 bicycle a 9").line() == "plan 5 ada 9 bike zeke 4 satchel"
+expect plan_from("02 pri 0000000000000000000000001").line() == "plan 2 priya 1"
 
-expect typed("2 omar 5 ada 7 case").line() == "plan 2 ada 7 case omar 5"
-expect typed("5 satchel z 4 bicycle a 9").line() == "plan 5 ada 9 bike zeke 4 satchel"
-expect typed("02 pri 0000000000000000000000001").line() == "plan 2 priya 1"
-
-expect typed("3 s l d g b c z 15 p 14 o 13 a 12").line()
+expect plan_from("3 s l d g b c z 15 p 14 o 13 a 12").line()
   == "plan 3 ada 12 case bike omar 13 gymbag dog priya 14 lunch zeke 15 satchel"
 
 test "anything missing, extra, unknown, unclear or out of range comes before any other flaw" {
@@ -36,18 +35,18 @@ test "anything missing, extra, unknown, unclear or out of range comes before any
     "2 ada 7 ada 16",
     "2 ada 7 dog omar",
   )
-  expect typed(line) fails :malformed
+  expect plan_from(line) fails :malformed
 }
 
 test "the line's first repeat comes before a thing with no owner" {
-  expect typed("2 ada 7 a 7") fails :listed_twice(:ada)
-  expect typed("2 ada 7 dog dog a 8") fails :listed_twice(:dog)
-  expect typed("2 lunch bike ada 7 bicycle") fails :listed_twice(:bike)
+  expect plan_from("2 ada 7 a 7") fails :listed_twice(:ada)
+  expect plan_from("2 ada 7 dog dog a 8") fails :listed_twice(:dog)
+  expect plan_from("2 lunch bike ada 7 bicycle") fails :listed_twice(:bike)
 }
 
 test "the line's first thing with no owner is named" {
-  expect typed("2 ada 7 dog lunch") fails :no_owner(:dog)
-  expect typed("2 lunch case ada 7 dog") fails :no_owner(:lunch)
+  expect plan_from("2 ada 7 dog lunch") fails :no_owner(:dog)
+  expect plan_from("2 lunch case ada 7 dog") fails :no_owner(:lunch)
 }
 
 test "a party makes the same plan in any order, and its line reads back" (
@@ -61,19 +60,18 @@ test "a party makes the same plan in any order, and its line reads back" (
   var rng = random.new(seed)
   rng.shuffle(edit phrases)
 
-  plan = typed("{room} {phrases.join(" ")}")
+  plan = plan_from("{room} {phrases.join(" ")}")
   expect plan == Plan { room, tickets }
-  expect typed(plan.line().trim_prefix("plan ")) == plan
+  expect plan_from(plan.line().trim_prefix("plan ")) == plan
 }
 
 test "every group from the cast can start, unless it lacks a commuter or an owner" {
-  for bits in 0..1 << Piece.all.size {
-    party = Piece.all.filter(piece => (bits >> Int(piece)) % 2 == 1)
+  for party in cast_groups() {
     line = party.map(piece => "{piece.name} {if piece.is_commuter() { "1" } else { "" }}").join(" ")
     if party.is_empty() or party.any(piece => not party.has(piece.owner())) {
-      expect typed("2 {line}") fails _
+      expect plan_from("2 {line}") fails _
     } else {
-      started = typed("2 {line}").start().travelers.map(traveler => traveler.piece)
+      started = plan_from("2 {line}").start().travelers.map(traveler => traveler.piece)
       expect started.sorted_by(piece => Int(piece)) == party
     }
   }

@@ -1,5 +1,6 @@
 import random
 import ./command
+import ./helpers { cast_groups }
 
 // Reads a whole line as the game does, so a name that's taken for a command fails the test.
 fn typed(line: Str, party: [Piece]) -> Riders {
@@ -11,13 +12,6 @@ expect typed("Ada, the DOG and  bicycle", Piece.all) == :sure(Load([:ada, :dog, 
 expect typed("om gym", Piece.all) == :sure(Load([:omar, :gymbag]))
 expect typed("ada ada", Piece.all) == :sure(Load([:ada]))
 expect typed("ada dog", [:ada, :case]) == :unknown("dog")
-
-// Lists every group of the cast that isn't empty.
-fn groups() -> List<List<Piece>> {
-  List.filled_by((1 << Piece.all.size) - 1, index => {
-    Piece.all.filter(piece => ((index + 1) >> Int(piece)) % 2 == 1)
-  })
-}
 
 test "briefcase names the party's briefcase, if there's just one" {
   line = each("ada briefcase", "Ada and the BRIEFCASE", "briefcase, Briefcase, a")
@@ -51,7 +45,7 @@ test "a run names all of its riders, in any order and either case" {
 }
 
 test "every group's letters mean the same together as apart, in any order" (seed: u8) {
-  var rng = random.new(seed), shuffled = groups()
+  var rng = random.new(seed), shuffled = cast_groups().filter(group => not group.is_empty())
   for edit group in shuffled {
     rng.shuffle(edit group)
     letters = group.map(piece => "{piece.label[..1]}")
@@ -97,7 +91,7 @@ test "no word that the briefing uses for a thing is taken for other riders, in a
 
   // A letter on its own, as in "a dry bag", is always a first letter.
   for word in thing.noun.words().filter(word => word.size > 1) {
-    for party in groups().filter(party => party.has(thing)) {
+    for party in cast_groups().filter(party => party.has(thing)) {
       meant = typed(word, party)
       expect meant is :unknown(_) | :two_briefcases or meant == :sure(Load([thing]))
     }
@@ -151,8 +145,8 @@ test "the first word in doubt is asked about, once every word is known" {
 }
 
 test "the line for a load names just its riders, in every party that has them" {
-  all = groups()
-  for riders in all {
+  all = cast_groups()
+  for riders in all[1..] {
     line = line_for(Load(riders))
     for party in all {
       if riders.all(piece => party.has(piece)) { expect typed(line, party) == :sure(Load(riders)) }

@@ -1,6 +1,6 @@
 import ./commute { Ticket }
+import ./helpers { plan_from }
 import ./model { Draw, Model, Spaces }
-import ./plan
 import ./route { Score }
 import ./week { Day }
 
@@ -101,7 +101,7 @@ test "the largest parties get the scores that trying every route gives" {
     ("3 a 14 c b o 11 g d p 9 l z 13 s", none),
     ("2 a 15 c o 15 g d p 15 l z 15 s", none),
   )
-  score = best_finish(Route(plan.read(line.words().list()).start()))?.score()
+  score = best_finish(Route(plan_from(line).start()))?.score()
   expect score.map(best => (best.crossings, best.drift)) == crossings_and_drift
 }
 

@@ -2,9 +2,8 @@
 import ../briefing
 import ../cast { Piece }
 import ../game { Sitting, expected_prompt }
-import ../helpers { flowed }
+import ../helpers { flowed, plan_from }
 import ../model { Model }
-import ../plan
 import ../puzzle { Puzzle }
 import ../week { Day }
 import ../wording
@@ -42,7 +41,7 @@ table Sample      | typed: Str            | shared: Str {
   seventeenth     | "3 z 1 l c p 15 a 10" | "3 ada 10 case priya 15 lunch zeke 1"
 }
 
-fn Sample.puzzle(self) -> Puzzle { :saturday(plan.read(@shared.words().list())) }
+fn Sample.puzzle(self) -> Puzzle { :saturday(plan_from(@shared)) }
 
 // Returns those whom the step tries to send from this position, if it's a crossing.
 fn Step.riders(self, now: Model) -> List<Piece> {
