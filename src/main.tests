@@ -13,14 +13,16 @@ test "a whole commute can be played, with any line endings" with scenarios {
 
 test "nothing is read after quit" with scenarios {
   with_game(() => {
-    expect run_command("", input: "quit\nada\n") == run_command("", input: "")
+    expect run_command("", input: "{each("quit", "q", "exit")}\nada\n")
+      == run_command("", input: "")
   })
 }
 
 test "the first day can be chosen" with scenarios {
   with_game(() => {
     expect run_command("--day thursday").stdout.contains("THURSDAY")
-    expect run_command("--day saturday").exit_code == 2
-    expect run_command("--day sunday").exit_code == 2
+
+    refused = run_command("--day {each("saturday", "sunday")}")
+    expect refused.exit_code == 2 and refused.stdout == "" and refused.stderr.contains("--day")
   })
 }

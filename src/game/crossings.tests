@@ -18,6 +18,37 @@ test "a refusal gives every reason, and leaves the picture as it was" {
   expect game.play("map") == before
 }
 
+test "a refusal tells of a missed landing, or of a thing that's out of reach" {
+  var game = Sitting(:monday)
+  expect game.play("ao; o; op") == """
+    The raft stays where it is.
+    - Block 8 is too far down for Priya: the landing is at 4, and Priya can walk
+      back 3.
+    Crossing 3, from block 5 on the home bank, with 2 spaces. Who rides?
+    """
+  expect game.play("plan 2 ada 7 case omar 5; ao; a; ac") == """
+    The raft stays where it is.
+    - The case was left at block 0, and no rider can walk that far back upstream.
+    Crossing 3, from block 4 on the home bank, with 2 spaces. Who rides?
+    """
+  expect game.play("hint").starts_with("There's no way to finish from here. Type undo once.\n")
+  expect game.play("undo once; o; oc").contains("it can be done with 2 blocks less drift.")
+}
+
+test "a refusal tells of a pair that would be left on either bank" {
+  var game = Sitting(:wednesday)
+  expect game.play("ozd; o") == """
+    The raft stays where it is.
+    - On the office bank without Omar, the dog would chase Zeke into the river.
+    Crossing 2, from block 4 on the office bank, with 3 spaces. Who rides?
+    """
+  expect game.play("thursday; a") == """
+    The raft stays where it is.
+    - On the home bank without Ada, Zeke would read the papers in Ada's case.
+    Crossing 1, from block 0 on the home bank, with 3 spaces. Who rides?
+    """
+}
+
 test "a refusal names the bank that the raft is at" {
   expect play(:monday, "ada priya; omar").contains("Omar isn't on the office bank, where the raft")
   expect play(:monday, "a p; a; priya").contains("Priya isn't on the home bank, where the raft")

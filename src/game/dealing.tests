@@ -7,6 +7,18 @@ test "a deal prints its number, and then just what typing its plan would" {
   expect play(:monday, "{before}; deal 17") == "Puzzle 17.\n\n{play(:monday, "{before}; {typed}")}"
 }
 
+test "a number always deals the same puzzle" {
+  (lines, number, shared) = each<(Str, Int, Str)>(
+    ("deal", 1, "plan 3 ada 2 omar 14 gymbag priya 7 lunch zeke 9 satchel"),
+    ("deal 17; az; deal", 18, "plan 5 ada 6 bike omar 9 gymbag dog priya 2 lunch zeke 6 satchel"),
+    ("DEAL, the 0300", 300, "plan 3 ada 6 case bike omar 7 gymbag dog priya 13 zeke 14"),
+    ("deal 300; deal", 1, "plan 3 ada 2 omar 14 gymbag priya 7 lunch zeke 9 satchel"),
+  )
+  answer = play(:friday, lines)
+  expect answer.starts_with("Puzzle {number}.\n\n")
+  expect answer.contains("To share this puzzle:\n  {shared}\n")
+}
+
 test "deal alone takes the number after the last one dealt" {
   (before, number) = each<(Str, Int)>(
     ("", 1),

@@ -7,6 +7,16 @@ expect play(:monday, "ada dog")
 
 expect not play(:monday, "\u{1b}[2j").contains("\u{1b}")
 
+test "a line with nothing to read gets just the prompt" {
+  expect play(:tuesday, "pd;{each("", ", and the")}")
+    == "Crossing 2, from block 2 on the office bank, with 2 spaces. Who rides?"
+}
+
+test "a short form gets its command's answer" {
+  (short, full) = each<(Str, Str)>(("m", "map"), ("w", "who"), ("h", "hint"), ("u", "undo"))
+  expect play(:tuesday, "pd; p; {short}") == play(:tuesday, "pd; p; {full}")
+}
+
 test "any line gets an answer, unless it quits" (line: Text) {
   var game = Sitting(:monday)
   expect game.respond(line).is_empty() == game.has_quit()
