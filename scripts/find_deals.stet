@@ -2,6 +2,7 @@
 // puzzles by their numbers, so only replace that file if the rules have changed.
 import random
 import /src/cast { Piece }
+import /src/deals
 import /src/plan { Plan }
 import /src/route { Route }
 import /src/solver
@@ -12,10 +13,10 @@ fn main() {
 
   // Puzzles with the same best route would feel alike, even if their landings differed.
   var answers = Set.of(Day.all.filter_map(day => answer(Route(day.start()))))
-  while parties.size < 300 {
+  while parties.size < deals.count {
     number = parties.size + 1
     party = draw_party(edit rng)
-    if parties.last() == party or (number == 300 and parties[0] == party) { continue }
+    if parties.last() == party or (number == deals.count and parties[0] == party) { continue }
 
     candidate = draw_plan(party, edit rng)
     start = Route(candidate.start())
@@ -29,10 +30,10 @@ fn main() {
 }
 
 table suits(number: Int, crossings: Int) -> Bool {
-  1..=100   | 5      => true
-  101..=200 | 7      => true
-  201..=300 | 9..=99 => true
-  _         | _      => false
+  1..=100           | 5      => true
+  101..=200         | 7      => true
+  201..=deals.count | 9..=99 => true
+  _                 | _      => false
 }
 
 fn draw_party(edit rng: random.Rng) -> List<Piece> {
@@ -45,10 +46,12 @@ fn draw_party(edit rng: random.Rng) -> List<Piece> {
 }
 
 fn draw_plan(party: [Piece], edit rng: random.Rng) -> Plan {
-  var line = "{rng.between(2, 5)}"
+  var line = "{rng.between(plan.min_spaces, plan.max_spaces)}"
   for piece in party {
     line.add(" {piece.name}")
-    if piece.is_commuter() { line.add(" {rng.between(1, 15)}") }
+    if piece.is_commuter() {
+      line.add(" {rng.between(plan.min_landing, plan.max_landing)}")
+    }
   }
 
   plan.read(line.words().list()) catch _ { panic("a drawn plan is well formed") }

@@ -1,6 +1,7 @@
 // What the player is told before they start: the rules, and who's traveling today.
 import ./cast { Clash, Piece }
 import ./commute { Traveler }
+import ./deals
 import ./page { bullet, columns, gap, wrapped }
 import ./plan { Plan }
 import ./puzzle { Puzzle }
@@ -25,7 +26,7 @@ const rules: List<Text> = [
   "Commuters on the home bank follow the raft down, and carry what they can reach. Other things stay where they were left, and can only be loaded if a rider can walk back to them.",
   "The best commute has the fewest crossings, and then the least drift.",
   "Each day keeps its commute until you quit, so you can leave and come back.",
-  "Saturday's puzzle is one that you plan or are dealt, and each keeps its own commute. A plan is the raft's spaces, 2 to 5, and then the party in any order, with a landing from 1 to 15 after each commuter.",
+  "Saturday's puzzle is one that you plan or are dealt, and each keeps its own commute. A plan is the raft's spaces, {plan.min_spaces} to {plan.max_spaces}, and then the party in any order, with a landing from {plan.min_landing} to {plan.max_landing} after each commuter.",
 ]
 
 const commands: List<List<Text>> = [
@@ -34,7 +35,7 @@ const commands: List<List<Text>> = [
   ["hint, best", "suggest one crossing, or give away the best commute"],
   ["next, monday ... friday", "go to the next day, or any day"],
   ["plan 2 ada 7 case omar 5", "write a puzzle for Saturday"],
-  ["deal, deal 17", "play the next numbered puzzle, or any from 1 to 300"],
+  ["deal, deal 17", "play the next numbered puzzle, or any from 1 to {deals.count}"],
   ["saturday", "go to the latest puzzle planned or dealt"],
   ["help, quit", "show this, or leave"],
 ]

@@ -8,6 +8,7 @@ const plans: Str = embed "deals.txt"
 pub type Number = Int where 1 <= it <= count
 
 pub fn plan_of(number: Number) -> Plan {
+  // Each line is as a player would type it, and `plan.read` takes the words after "plan".
   words = plans.lines()[number - 1].words().list()
   plan.read(words[1..]) catch _ { panic("every dealt plan is well formed") }
 }

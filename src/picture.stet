@@ -1,6 +1,6 @@
 // Draws the river from above. It flows down the page, with a row for each block.
-import unicode/wrapping
 import ./commute { Bank, Commute, Place, Traveler }
+import ./page { wrapped }
 import ./route { Route }
 
 const bank_width = 20
@@ -36,7 +36,7 @@ pub fn draw(route: Route) -> List<Text> {
 fn names_at(now: Commute, place: Place) -> List<Text> {
   here = now.travelers.filter(traveler => traveler.place == place).map(traveler => traveler.piece)
   names = here.sorted_by(piece => Int(piece)).map(piece => piece.label).join(" ")
-  wrapping.at_spaces(names, F64(bank_width), word => F64(word.size))
+  wrapped(names, bank_width)
 }
 
 // Marks the commuter's landing with their initial, and the blocks that they can walk back from.

@@ -2,8 +2,13 @@
 import ./cast { Piece }
 import ./commute { Commute, Ticket }
 
-type Spaces = Int where 2 <= it <= 5
-type Landing = Int where 1 <= it <= 15
+pub const min_spaces = 2
+pub const max_spaces = 5
+pub const min_landing = 1
+pub const max_landing = 15
+
+type Spaces = Int where min_spaces <= it <= max_spaces
+type Landing = Int where min_landing <= it <= max_landing
 
 // The tickets and their things are in the cast's order, so two plans are equal whenever they have
 // the same spaces, party and landings.

@@ -120,7 +120,7 @@ pub fn dealt(number: deals.Number) -> Text { "Puzzle {number}." }
 
 pub fn flaw(flaw: Flaw) -> Text {
   capitalized(match flaw {
-    :malformed => "a plan is 2 to 5 spaces, commuters with landings from 1 to 15, and any things, as in \"plan 2 ada 7 case omar 5\"."
+    :malformed => "a plan is {plan.min_spaces} to {plan.max_spaces} spaces, commuters with landings from {plan.min_landing} to {plan.max_landing}, and any things, as in \"plan 2 ada 7 case omar 5\"."
     :listed_twice(piece) => "{name(piece)} is listed twice."
     :no_owner(thing) => "{name(thing)} can't come without {name(thing.owner())}."
   })
