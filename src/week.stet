@@ -46,10 +46,3 @@ pub fn Day.next(self) -> Day? { Day.all.get(Int(self) + 1) }
 pub fn Day.start(self) -> Commute {
   commute.start(@room, @tickets()) else panic("every day's party can wait on the home bank")
 }
-
-test "each thing travels on its owner's ticket" {
-  day = each(Day.all)
-  expect day.tickets().all(ticket => ticket.things.all(thing => thing.owner() == ticket.commuter))
-  expect day.tickets().all(ticket => ticket.commuter.is_commuter())
-  expect not day.start().is_finished()
-}

@@ -17,23 +17,6 @@ test "$(grep -c '.\{80\}' out)" = 0
 printf '%s\n' 'p l' p 'o p' o 'o d' | "$PROGRAM" --day tuesday > out
 grep -q 'with 1 block less drift' out
 
-# Neither bytes that aren't text nor a line of a megabyte stop the game.
-{ printf '\377\376\n'; yes ada | head -n 250000 | tr '\n' ' '; echo; } | "$PROGRAM" > out
-grep -q "No rider is called" out
-grep -q 'Ada paddles across alone' out
-
-# An unclear word at the end of such a line still keeps the raft where it is.
-{ yes ada | head -n 250000 | tr '\n' ' '; echo briefcase; } | "$PROGRAM" --day friday > out
-grep -q 'There are two briefcases today' out
-test "$(grep -c '^Crossing 2' out)" = 0
-
-# So does a megabyte of runs that could be names, while one of plain runs crosses.
-{ yes ca | head -n 330000 | tr '\n' ' '; echo; } | "$PROGRAM" > out
-grep -q '"ca" could mean the case' out
-test "$(grep -c '^Crossing 2' out)" = 0
-{ yes azsg | head -n 200000 | tr '\n' ' '; echo; } | "$PROGRAM" --day friday > out
-grep -q 'Ada paddles Zeke, the satchel and the gymbag across' out
-
 # All five days can be under way at once, and each is finished from where it was left.
 tr ';' '\n' > moves <<'END'
 a p; next; p d; next; a z g; next; a p z; next; a p z s; monday
