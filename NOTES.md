@@ -27,8 +27,8 @@ None.
 - No crossing can be made once everyone is across.
 
 ### Typing
-- Riders' names may be in any case, cut short or repeated, so "a" is always Ada. Commas, "and" and "the" are ignored on every line.
-- `u`, `m`, `w`, `h`, `n`, `q` and `?` are short for undo, map, who, hint, next, quit and help.
+- A rider who's named twice in a crossing rides once. Commands and runs may be in any case, like names.
+- `rules` means `help`, and `exit` or the end of the input means `quit`.
 - "Bicycle" means the bike. It, "briefcase" and a day's name have to be typed in full.
 - With no briefcase in today's party, that word is unknown. With both, it moves nothing whichever banks they're on, and even after the finish the game says to type case or satchel.
 - A run takes its letters from today's party, and gets the answer that they would with spaces between them, even a refusal. A word that means nothing is quoted whole as unknown.
@@ -58,6 +58,3 @@ None.
 - `deal` prints the puzzle's number, and then just what typing its plan would. Alone, it takes the number after the last one dealt, and 1 at first or after 300. A plan or a refused deal doesn't change which that is.
 - No two dealt puzzles are alike, none is a weekday's, and neighboring numbers have different parties, as do 300 and 1.
 - A dealt puzzle has at least three commuters and two things, and at least half of its allowed first crossings leave no way to finish.
-
-### Quitting
-- The end of the input quits.
